@@ -1,0 +1,3 @@
+# purepath
+
+POSIX and Windows paths as plain text, on any machine.
