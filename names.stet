@@ -22,10 +22,14 @@ Flaw is Shown {
   }
 }
 
-pub table is_separator(dialect: Dialect, byte: u8) -> Bool {
-  _        | '/'  => true
-  :windows | '\\' => true
-  _        | _    => false
+const posix_separators = ascii_set("/")
+const windows_separators = ascii_set(`\/`)
+
+pub fn separators(dialect: Dialect) -> AsciiSet {
+  match dialect {
+    :posix => posix_separators
+    :windows => windows_separators
+  }
 }
 
 // A system call takes a zero byte as the end of the path, so no dialect allows one.
@@ -40,7 +44,7 @@ pub fn is_forbidden(dialect: Dialect, byte: u8) -> Bool {
 // none.
 pub fn flaw_in(dialect: Dialect, component: Str) -> Flaw? {
   if component == ".." { return none }
-  if component.bytes.any(byte => is_separator(dialect, byte)) { return :separator }
+  if component.find_in(separators(dialect)) is not none { return :separator }
   if component.bytes.find_where(byte => is_forbidden(dialect, byte)) is some(at) {
     return :forbidden_character(Char(component[at]))
   }

@@ -2,3 +2,42 @@
 // folder. It works on text alone, so it gives the same answers on any machine.
 
 pub module
+
+import ./names
+import ./roots
+
+pub type Dialect = names.Dialect
+pub type DriveLetter = roots.DriveLetter
+pub type ParseError = roots.ParseError
+pub type Root = roots.Root
+pub type Share = roots.Share
+
+// A component is a name, or ".." for a step to the parent. It's never empty or ".", and never has a
+// separator in it.
+pub type PurePath {
+  pub readonly dialect: Dialect,
+  pub readonly root: Root,
+  pub readonly components: List<Text>,
+}
+
+// This compares spellings, so a/../b isn't b, and C:\a isn't C:\A.
+PurePath is Equal
+
+// Reads a path. It drops "." steps and repeated or trailing separators, and keeps parent steps.
+pub fn parse(dialect: Dialect, text: Str) -> PurePath fails ParseError {
+  (root, rest) = roots.split_root(dialect, text)
+  PurePath { dialect, root, components: split_components(dialect, rest) }
+}
+
+fn split_components(dialect: Dialect, text: Str) -> List<Text> {
+  var components = List<Text>()
+  for part in text.split_in(names.separators(dialect)) {
+    if part is not "" | "." { components.push(part) }
+  }
+
+  components
+}
+
+// Whether the path leads to the same place whatever the current drive and folder are. On Windows,
+// neither \a nor C:a does.
+pub fn PurePath.is_absolute(self) -> Bool { @root.is_absolute() }

@@ -1,0 +1,94 @@
+// The kinds of root that a path can have, and how each is read.
+import ./names { Dialect }
+
+// Always in upper case, so that a drive has one spelling.
+pub type DriveLetter = Char where 'A' <= it <= 'Z'
+
+pub data Share { server: Text, name: Text }
+
+// Where a path starts from. Both dialects have :relative, :slash is POSIX's, and the rest are
+// Windows's.
+pub type Root =
+  | relative                     // a/b starts in the current folder.
+  | slash                        // /a
+  | current_drive                // \a starts at the root of whichever drive or share is current.
+  | drive_relative(DriveLetter)  // C:a starts in that drive's current folder.
+  | drive(DriveLetter)           // C:\a
+  | share(Share)                 // \\server\share\a
+
+pub type ParseError =
+  | empty
+  | incomplete_share      // It starts with two separators, but lacks a server or a share.
+  | bad_share_name(Text)  // This can't be the name of a server or a share.
+  | device_path           // Such as \\.\pipe\x, where a parent step can reach any other device.
+
+ParseError is Shown {
+  fn text(self) -> Text {
+    match self {
+      :empty => "the path is empty"
+      :incomplete_share => "a network path needs both a server and a share"
+      :bad_share_name(name) => "\"{name}\" can't be the name of a server or a share"
+      :device_path => "the path names a device, and not a drive or a share"
+    }
+  }
+}
+
+// Whether the root is the same place whatever the current drive and folder are.
+pub fn Root.is_absolute(self) -> Bool { self is :slash | :drive(_) | :share(_) }
+
+// Returns a path's root, and the text that follows it.
+pub fn split_root(dialect: Dialect, text: Str) -> (Root, Str) fails ParseError {
+  // An empty text is usually a setting that was left out, so it isn't taken for the current folder.
+  if text.is_empty() { fail :empty }
+
+  match dialect {
+    :posix => (if text.starts_with("/") { :slash } else { :relative }, text)
+    :windows => split_windows_root(text)
+  }
+}
+
+fn split_windows_root(text: Str) -> (Root, Str) fails ParseError {
+  if text.starts_with(`\??\`) { fail :device_path }
+  if after_separator(text) is some(rest) {
+    return if after_separator(rest) is some(network) {
+      split_share(network)
+    } else {
+      (:current_drive, rest)
+    }
+  }
+
+  split_drive(text) else (:relative, text)
+}
+
+fn split_drive(text: Str) -> (Root, Str)? {
+  (before, after) = text.cut(':')
+  rest = try after
+  [byte] = before.bytes else return none
+  letter = try DriveLetter.of(Char(byte.upper_ascii()))
+  if after_separator(rest) is some(below) {
+    (:drive(letter), below)
+  } else {
+    (:drive_relative(letter), rest)
+  }
+}
+
+// Reads what follows the two separators at the start of a network path.
+fn split_share(text: Str) -> (Root, Str) fails ParseError {
+  (server, after_server) = text.cut_in(names.separators(:windows))
+  if server is "." | "?" { fail :device_path }
+  (name, rest) = (after_server else fail :incomplete_share).cut_in(names.separators(:windows))
+  check_share_name(server)
+  check_share_name(name)
+  (:share(Share { server, name }), rest else "")
+}
+
+// A name such as ".." is refused since programs disagree on whether it's part of the root.
+fn check_share_name(name: Str) fails ParseError {
+  if name.is_empty() { fail :incomplete_share }
+  if name.bytes.all(byte => byte is '.' | ' ')
+      or name.bytes.any(byte => names.is_forbidden(:windows, byte)) {
+    fail :bad_share_name(name)
+  }
+}
+
+fn after_separator(text: Str) -> Str? { text.strip_prefix(`\`) else text.strip_prefix("/") }
