@@ -41,3 +41,16 @@ fn split_components(dialect: Dialect, text: Str) -> List<Text> {
 // Whether the path leads to the same place whatever the current drive and folder are. On Windows,
 // neither \a nor C:a does.
 pub fn PurePath.is_absolute(self) -> Bool { @root.is_absolute() }
+
+PurePath is Shown {
+  // Writes the path in its own dialect, so that it reads back as the same path.
+  fn text(self) -> Text {
+    prefix = roots.prefix(@root)
+    first = @components.first() else return if @root is :relative { "." } else { prefix }
+    match @dialect {
+      :posix => prefix + @components.join("/")
+      :windows if roots.would_absorb(@root, first) => prefix + `.\` + @components.join(`\`)
+      :windows => prefix + @components.join(`\`)
+    }
+  }
+}

@@ -1,4 +1,4 @@
-// The kinds of root that a path can have, and how each is read.
+// The kinds of root that a path can have, and how each is read and written.
 import ./names { Dialect }
 
 // Always in upper case, so that a drive has one spelling.
@@ -35,6 +35,24 @@ ParseError is Shown {
 
 // Whether the root is the same place whatever the current drive and folder are.
 pub fn Root.is_absolute(self) -> Bool { self is :slash | :drive(_) | :share(_) }
+
+// Returns what comes before a path's first component.
+pub fn prefix(root: Root) -> Text {
+  match root {
+    :relative => ""
+    :slash => "/"
+    :current_drive => "\\"
+    :drive_relative(letter) => "{letter}:"
+    :drive(letter) => "{letter}:\\"
+    :share(share) => "\\\\{share.server}\\{share.name}\\"
+  }
+}
+
+// Whether Windows could take a first component for part of the root, as with "C:" or the "??" of a
+// device path. Windows takes any character before a colon for a drive, and not only a letter.
+pub fn would_absorb(root: Root, first: Str) -> Bool {
+  (root is :relative and first.has(':')) or (root is :current_drive and first == "??")
+}
 
 // Returns a path's root, and the text that follows it.
 pub fn split_root(dialect: Dialect, text: Str) -> (Root, Str) fails ParseError {

@@ -1,0 +1,31 @@
+import purepath { Dialect, parse }
+import ./samples
+
+fn printed(dialect: Dialect, text: Str) -> Text { "{parse(dialect, text)}" }
+
+test printed {
+  :posix, "//a/./b/"         => "/a/b"
+  :posix, "./"               => "."
+  :posix, "/."               => "/"
+  :posix, `C:\a`             => `C:\a`
+  :windows, "c:/a/../b"      => `C:\a\..\b`
+  :windows, "c:."            => "C:"
+  :windows, "c:a"            => "C:a"
+  :windows, "/a"             => `\a`
+  :windows, "//host/docs"    => `\\host\docs\`
+  :windows, "//host/docs/a/" => `\\host\docs\a`
+  :windows, `.\a`            => "a"
+  :windows, `.\C:\a`         => `.\C:\a`
+  :windows, `.\1:a`          => `.\1:a`
+  :windows, `\.\??\C:\a`     => `\.\??\C:\a`
+}
+
+test "every short, awkward path reads back as itself" {
+  dialect = each(Dialect.all)
+  for path in samples.awkward_paths(dialect) { expect parse(dialect, path.text()) == path }
+}
+
+test "any path reads back as itself" (dialect: Dialect, text: Text) {
+  path = parse(dialect, text) catch _ { return }
+  expect parse(dialect, path.text()) == path
+}

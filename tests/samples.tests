@@ -1,0 +1,23 @@
+// Paths for the other tests to try.
+import purepath { Dialect, PurePath, parse }
+
+// Returns every text that's made of up to `most` pieces.
+pub fn texts_of(pieces: [Str], most: Int) -> List<Text> {
+  var texts: List<Text> = [""], longest: List<Text> = [""]
+  for _ in 0..most {
+    longest = longest.flat_map(text => pieces.map(piece => text + piece))
+    texts.extend(longest)
+  }
+
+  texts
+}
+
+// Returns the paths among the short texts that are made of the awkward characters.
+pub fn awkward_paths(dialect: Dialect) -> List<PurePath> {
+  var paths = List<PurePath>()
+  for text in texts_of([`\`, "/", ".", "..", "c", ":", "??", " ", "nul"], 5) {
+    paths.push(parse(dialect, text) catch _ { continue })
+  }
+
+  paths
+}
