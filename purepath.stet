@@ -3,11 +3,14 @@
 
 pub module
 
+part converting
+
 import ./names
 import ./roots
 
 pub type Dialect = names.Dialect
 pub type DriveLetter = roots.DriveLetter
+pub type Flaw = names.Flaw
 pub type ParseError = roots.ParseError
 pub type Root = roots.Root
 pub type Share = roots.Share

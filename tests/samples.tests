@@ -21,3 +21,11 @@ pub fn awkward_paths(dialect: Dialect) -> List<PurePath> {
 
   paths
 }
+
+pub fn posix(text: Str) -> PurePath {
+  parse(:posix, text) catch e { panic("{e}") }
+}
+
+pub fn windows(text: Str) -> PurePath {
+  parse(:windows, text) catch e { panic("{e}") }
+}

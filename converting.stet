@@ -1,0 +1,67 @@
+// Finding the components that a dialect would misread, and converting a path that has none.
+part of purepath
+
+// A component that a dialect wouldn't read as a plain name. The index is into the path's
+// components.
+pub data Problem { index: Size, component: Text, dialect: Dialect, flaw: Flaw }
+
+Problem is Shown {
+  fn text(self) -> Text {
+    system = match @dialect {
+      :posix => "POSIX"
+      :windows => "Windows"
+    }
+
+    "on {system}, \"{@component}\" {@flaw}"
+  }
+}
+
+pub type ConvertError =
+  | component(Problem)
+  | root(Root)  // The target has no root that means the same.
+
+ConvertError is Shown {
+  fn text(self) -> Text {
+    match self {
+      :component(problem) => "{problem}"
+      :root(root) => "the other dialect has no root that means the same as {roots.prefix(root)}"
+    }
+  }
+}
+
+// Returns a Problem for each component that the dialect would misread, in order. The dialect can be
+// the path's own, or one that it may be copied to.
+pub fn PurePath.problems(self, dialect: Dialect) -> List<Problem> {
+  var problems = List<Problem>()
+  for index, component in @components {
+    if names.flaw_in(dialect, component) is some(flaw) {
+      problems.push(Problem { index, component, dialect, flaw })
+    }
+  }
+
+  problems
+}
+
+// Returns the same path in another dialect, or fails if that would read it differently. Only a
+// relative path can pass, since even /a isn't \a, which depends on the current drive.
+pub fn PurePath.convert(self, target: Dialect) -> PurePath fails ConvertError {
+  if target == @dialect { return self }
+
+  // The path's own dialect counts too. Windows reads "a." as "a", and POSIX wouldn't.
+  if (@first_problem(target) else @first_problem(@dialect)) is some(problem) {
+    fail :component(problem)
+  }
+
+  if @root is not :relative { fail :root(@root) }
+  PurePath { dialect: target, root: :relative, components: @components }
+}
+
+fn PurePath.first_problem(self, dialect: Dialect) -> Problem? {
+  for index, component in @components {
+    if names.flaw_in(dialect, component) is some(flaw) {
+      return Problem { index, component, dialect, flaw }
+    }
+  }
+
+  none
+}
