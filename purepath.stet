@@ -7,6 +7,7 @@ part converting
 
 import ./names
 import ./roots
+import ./steps
 
 pub type Dialect = names.Dialect
 pub type DriveLetter = roots.DriveLetter
@@ -56,4 +57,11 @@ PurePath is Shown {
       :windows => prefix + @components.join(`\`)
     }
   }
+}
+
+// Cancels each parent step against the name before it. Steps above the start of a relative path are
+// kept, and those above a root are dropped. If a canceled name is a symbolic link, POSIX would have
+// gone somewhere else.
+pub fn PurePath.simplify(self) -> PurePath {
+  PurePath { ..self, components: steps.resolve(@components, roots.is_top(@root)) }
 }

@@ -36,6 +36,9 @@ ParseError is Shown {
 // Whether the root is the same place whatever the current drive and folder are.
 pub fn Root.is_absolute(self) -> Bool { self is :slash | :drive(_) | :share(_) }
 
+// Whether the root is the top of a tree, and so its own parent.
+pub fn is_top(root: Root) -> Bool { root is not :relative | :drive_relative(_) }
+
 // Returns what comes before a path's first component.
 pub fn prefix(root: Root) -> Text {
   match root {
