@@ -3,7 +3,7 @@
 
 pub module
 
-part converting
+part converting, joining
 
 import ./names
 import ./roots

@@ -39,6 +39,11 @@ pub fn Root.is_absolute(self) -> Bool { self is :slash | :drive(_) | :share(_) }
 // Whether the root is the top of a tree, and so its own parent.
 pub fn is_top(root: Root) -> Bool { root is not :relative | :drive_relative(_) }
 
+// Returns the drive that a root names, if it names one.
+pub fn letter_of(root: Root) -> DriveLetter? {
+  if root is :drive(letter) | :drive_relative(letter) { letter } else { none }
+}
+
 // Returns what comes before a path's first component.
 pub fn prefix(root: Root) -> Text {
   match root {
