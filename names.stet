@@ -32,6 +32,15 @@ pub fn separators(dialect: Dialect) -> AsciiSet {
   }
 }
 
+// Whether two names are sure to be the same one. Which letters past ASCII Windows matches across
+// case depends on the volume, and Unicode's rules would match names that it keeps apart.
+pub fn are_same(dialect: Dialect, a: Str, b: Str) -> Bool {
+  match dialect {
+    :posix => a == b
+    :windows => a.equals_no_case_ascii(b)
+  }
+}
+
 // A system call takes a zero byte as the end of the path, so no dialect allows one.
 pub fn is_forbidden(dialect: Dialect, byte: u8) -> Bool {
   match dialect {

@@ -3,7 +3,7 @@
 
 pub module
 
-part converting, joining
+part containment, converting, joining
 
 import ./names
 import ./roots

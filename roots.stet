@@ -44,6 +44,14 @@ pub fn letter_of(root: Root) -> DriveLetter? {
   if root is :drive(letter) | :drive_relative(letter) { letter } else { none }
 }
 
+pub fn are_same(a: Root, b: Root) -> Bool {
+  if a is :share(x) and b is :share(y) {
+    names.are_same(:windows, x.server, y.server) and names.are_same(:windows, x.name, y.name)
+  } else {
+    a == b
+  }
+}
+
 // Returns what comes before a path's first component.
 pub fn prefix(root: Root) -> Text {
   match root {

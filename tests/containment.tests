@@ -1,0 +1,109 @@
+import purepath { Dialect, NotInside, parse }
+import ./samples { posix, windows }
+
+type Verdict = inside(Text) | escapes | outside | different_root | misread(Text)
+
+fn verdict(dialect: Dialect, base: Str, path: Str) -> Verdict {
+  below = parse(dialect, path).relative_to(parse(dialect, base)) catch NotInside(reason) {
+    return match reason {
+      :escapes => :escapes
+      :outside => :outside
+      :different_root => :different_root
+      :different_dialect => panic("both were parsed in one dialect")
+      :component(problem) => :misread(problem.component)
+    }
+  }
+
+  :inside(below.text())
+}
+
+test verdict {
+  :posix, "/data", "/data"                        => :inside(".")
+  :posix, "/data/", "/data/a/../b/c"              => :inside("b/c")
+  :posix, "/", "/a"                               => :inside("a")
+  :posix, "/data", "/tmp/../../data/a"            => :inside("a")
+  :posix, "/data", `/data/..\aux`                 => :inside(`..\aux`)
+  :posix, "/data", "/data/..a"                    => :inside("..a")
+  :posix, "/a/../a", "/a/../a/b"                  => :inside("b")
+  :posix, "/a/../a", "/a/b"                       => :inside("b")
+  :posix, ".", "a"                                => :inside("a")
+  :posix, "..", "../a"                            => :inside("a")
+  :posix, "/data", "/data2"                       => :outside
+  :posix, "/data", "/dat"                         => :outside
+  :posix, "/data", "/Data/a"                      => :outside
+  :posix, "/data/a", "/data"                      => :outside
+  :posix, "/data/a", "/data/b/a"                  => :outside
+  :posix, "a", "../a"                             => :outside
+  :posix, "/data", "/data/.."                     => :escapes
+  :posix, "/data", "/data/a/../../data2"          => :escapes
+  :posix, "/data", "/data/../data/a"              => :escapes
+  :posix, "/", "/../a"                            => :escapes
+  :posix, ".", "a/../.."                          => :escapes
+  :posix, "..", "../../a"                         => :escapes
+  :posix, "/data", "data/a"                       => :different_root
+  :posix, ".", "/a"                               => :different_root
+  :posix, "/data", "/data/..\0/a"                 => :misread("..\0")
+  :windows, `C:\Data`, "c:/DATA/Ab"               => :inside("Ab")
+  :windows, "C:a", `C:a\b`                        => :inside("b")
+  :windows, `\\host\docs`, `\\HOST\Docs\a`        => :inside("a")
+  :windows, `C:\data`, `C:\data2`                 => :outside
+  :windows, `C:\k`, "C:\\\u{212A}"                => :outside
+  :windows, `C:\data`, `C:\data/..\a`             => :escapes
+  :windows, `\\host\docs`, `\\host\docs\..\other` => :escapes
+  :windows, `C:\data`, `D:\data\a`                => :different_root
+  :windows, `C:\data`, `C:data\a`                 => :different_root
+  :windows, `C:\data`, `\data\a`                  => :different_root
+  :windows, `\\host\docs`, `\\host\docs2\a`       => :different_root
+  :windows, `\\host\docs`, `\\host2\docs\a`       => :different_root
+  :windows, `C:\data`, `C:\data\nul.txt`          => :misread("nul.txt")
+  :windows, `C:\data`, `C:\data\.. \..\a`         => :misread(".. ")
+  :windows, ".", `1:\a`                           => :misread("1:")
+}
+
+test "paths in different dialects aren't compared" {
+  expect posix("a/b").relative_to(windows("a")) fails :different_dialect
+}
+
+expect posix("/data/a").is_inside(posix("/data"))
+expect not posix("/data2").is_inside(posix("/data"))
+expect not posix("/data/..").is_inside(posix("/data"))
+
+// A model that walks a tree, where a place is the text of its absolute path. It returns each place
+// that the walk is in, starting with the first.
+fn places(start: Str, path: Str) -> List<Text> {
+  var place: Text = start, visited: List<Text> = [start]
+  for step in path.split('/').filter(step => step != "") {
+    place = if step == ".." { place.cut_last('/').0 } else { "{place}/{step}" }
+    visited.push(place)
+  }
+
+  visited
+}
+
+test "every short path gets the verdict that a walk through a tree gives" {
+  // The current folder is deep enough that no relative path here reaches the top.
+  (root, start) = each(("/", ""), ("./", "/1/2/3/4/5/6/7"))
+  for base in samples.texts_of(["a/", "ab/", "../"], 3) {
+    base_walk = places(start, base)
+    folder = base_walk[base_walk.size - 1]
+    for path in samples.texts_of(["a/", "ab/", "../"], 5) {
+      walk = places(start, path)
+      end = walk[walk.size - 1]
+
+      // A base's own steps aren't held against a path that starts with them.
+      arrival = if path.starts_with(base) { base_walk.size - 1 } else { walk.find(folder) }
+      expected: Verdict = match arrival {
+        none => :outside
+        some(at) if steps_up_from(folder, walk[at..]) => :escapes
+        some(_) if end == folder => :inside(".")
+        some(_) => :inside(end.strip_prefix("{folder}/") else panic("it didn't leave"))
+      }
+
+      expect (base, path, verdict(:posix, root + base, root + path)) == (base, path, expected)
+    }
+  }
+}
+
+fn steps_up_from(folder: Str, walk: [Text]) -> Bool {
+  any i in 1..walk.size { walk[i - 1] == folder and walk[i].size <= folder.size }
+}
