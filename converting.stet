@@ -1,9 +1,8 @@
 // Finding the components that a dialect would misread, and converting a path that has none.
 part of purepath
 
-// A component that a dialect wouldn't read as a plain name. The index is into the path's
-// components.
-pub data Problem { index: Size, component: Text, dialect: Dialect, flaw: Flaw }
+// A component that a dialect wouldn't read as a plain name.
+pub data Problem { component: Text, dialect: Dialect, flaw: Flaw }
 
 Problem is Shown {
   fn text(self) -> Text {
@@ -32,14 +31,7 @@ ConvertError is Shown {
 // Returns a Problem for each component that the dialect would misread, in order. The dialect can be
 // the path's own, or one that it may be copied to.
 pub fn PurePath.problems(self, dialect: Dialect) -> List<Problem> {
-  var problems = List<Problem>()
-  for index, component in @components {
-    if names.flaw_in(dialect, component) is some(flaw) {
-      problems.push(Problem { index, component, dialect, flaw })
-    }
-  }
-
-  problems
+  @components.filter_map(component => problem_with(dialect, component))
 }
 
 // Returns the same path in another dialect, or fails if that would read it differently. Only a
@@ -57,11 +49,14 @@ pub fn PurePath.convert(self, target: Dialect) -> PurePath fails ConvertError {
 }
 
 fn PurePath.first_problem(self, dialect: Dialect) -> Problem? {
-  for index, component in @components {
-    if names.flaw_in(dialect, component) is some(flaw) {
-      return Problem { index, component, dialect, flaw }
-    }
+  for component in @components {
+    if problem_with(dialect, component) is some(problem) { return problem }
   }
 
   none
+}
+
+fn problem_with(dialect: Dialect, component: Str) -> Problem? {
+  flaw = try names.flaw_in(dialect, component)
+  Problem { component, dialect, flaw }
 }

@@ -1,13 +1,13 @@
 import purepath { Dialect, Flaw, Problem, parse }
 import ./samples { posix, windows }
 
-test "problems lists each misread component, with its place" {
+test "problems lists each misread component, in order" {
   path = posix("/src/aux.c/ok/what?/../end.")
   expect path.problems(:posix).is_empty()
   expect path.problems(:windows) == [
-    Problem { index: 1, component: "aux.c", dialect: :windows, flaw: :reserved_name },
-    Problem { index: 3, component: "what?", dialect: :windows, flaw: :forbidden_character('?') },
-    Problem { index: 5, component: "end.", dialect: :windows, flaw: :trailing_dot_or_space },
+    Problem { component: "aux.c", dialect: :windows, flaw: :reserved_name },
+    Problem { component: "what?", dialect: :windows, flaw: :forbidden_character('?') },
+    Problem { component: "end.", dialect: :windows, flaw: :trailing_dot_or_space },
   ]
 }
 
