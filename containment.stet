@@ -42,6 +42,25 @@ pub fn PurePath.is_inside(self, base: PurePath) -> Bool {
   true
 }
 
+// Joins a path that isn't trusted, such as a name in an archive, and fails unless it stays under
+// this one. The result is this path followed by plain names, so use it in place of the original.
+pub fn PurePath.join_inside(self, other: PurePath) -> PurePath fails NotInside {
+  joined = @join(other) catch e {
+    match e {
+      :component(problem) => fail :component(problem)
+      :root(_) => fail :different_root
+    }
+  }
+
+  PurePath { ..self, components: @components + joined.relative_to(self).components }
+}
+
+// Moves this path from under one folder to the same place under another, which may be in another
+// dialect. It's the way to convert a path that has a root.
+pub fn PurePath.rebase(self, from: PurePath, to: PurePath) -> PurePath fails NotInside {
+  to.join_inside(@relative_to(from))
+}
+
 // Returns how many of this path's components it takes to reach `base`.
 fn PurePath.arrival_at(self, base: PurePath) -> Size? {
   // The parent steps that a base is written with, as in /a/../a, aren't an escape from it.

@@ -2,7 +2,7 @@
 part of purepath
 
 // Returns where `other` leads if this path is the current folder. An absolute `other` replaces this
-// path, and parent steps can leave it.
+// path, and parent steps can leave it, so use `join_inside` for one that isn't trusted.
 //
 // If `other` is in another dialect it's converted first, which is the only way that this can fail.
 pub fn PurePath.join(self, other: PurePath) -> PurePath fails ConvertError {

@@ -1,4 +1,4 @@
-import purepath { Dialect, parse }
+import purepath { Dialect, Problem, parse }
 import ./samples { posix, windows }
 
 fn joined(dialect: Dialect, base: Str, other: Str) -> Text {
@@ -35,4 +35,49 @@ test "a path in another dialect is converted before it's joined" {
   expect windows(`C:\a`).join(posix("b/c")) == windows(`C:\a\b\c`)
   expect windows(`C:\a`).join(posix(`..\b`)) fails :component(_)
   expect posix("/a").join(windows(`C:\b`)) fails :root(:drive('C'))
+}
+
+test "join_inside gives the base and then plain names" {
+  expect posix("/srv").join_inside(posix("a/../b/c")) == posix("/srv/b/c")
+  expect posix("/srv").join_inside(posix("/tmp/../srv/a")) == posix("/srv/a")
+  expect posix("/srv").join_inside(posix(".")) == posix("/srv")
+  expect posix("../a/../a").join_inside(posix("b")) == posix("../a/../a/b")
+  expect windows(`C:\Out`).join_inside(windows(`\OUT\a`)) == windows(`C:\Out\a`)
+  expect windows(`C:\out`).join_inside(posix("a/b")) == windows(`C:\out\a\b`)
+}
+
+test "join_inside refuses the usual attacks" {
+  out = windows(`C:\out`)
+  expect out.join_inside(windows(each(`..\out2`, "a/../../b", "C:.."))) fails :escapes
+  expect out.join_inside(windows(each(`\Windows`, `C:\out2`))) fails :outside
+  expect out.join_inside(windows(each("D:a", "a:b", `\\evil\share\a`))) fails :different_root
+  expect out.join_inside(windows(each(`.. \a`, "CON", "ab:c"))) fails :component(_)
+  expect out.join_inside(posix(each(`..\a`, "C:/a", "aux.c"))) fails :component(_)
+  expect out.join_inside(posix("/out/a")) fails :different_root
+}
+
+test "the text of whatever join_inside accepts is under the base" {
+  base = each(posix("/c"), windows(`C:\c`), windows("C:"), windows(`\\c\c`), windows("."))
+  dialect = each(Dialect.all)
+  for other in samples.awkward_paths(dialect) {
+    inside = base.join_inside(other) catch _ { continue }
+    read_back = parse(base.dialect, inside.text())
+    expect read_back.root == base.root and read_back.components.starts_with(base.components)
+    expect not read_back.components.has("..") and read_back.problems(base.dialect).is_empty()
+  }
+}
+
+test "rebase moves a path between folders and dialects" {
+  home = posix("/home/ann")
+  backup = windows(`\\nas\backup\ann`)
+  expect posix("/home/ann/a/b.txt").rebase(home, backup) == windows(`\\nas\backup\ann\a\b.txt`)
+  expect windows(`\\NAS\backup\Ann\B`).rebase(backup, home) == posix("/home/ann/B")
+  expect posix("/usr/lib").rebase(posix("/"), windows(`\`)) == windows(`\usr\lib`)
+  expect posix("/home/anna/a").rebase(home, backup) fails :outside
+  expect posix("/home/ann/../bo").rebase(home, backup) fails :escapes
+  expect posix(`/home/ann/a\b`).rebase(home, backup) fails :component(Problem {
+    component: `a\b`,
+    dialect: :windows,
+    flaw: :separator,
+  })
 }
