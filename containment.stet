@@ -45,7 +45,7 @@ pub fn PurePath.is_inside(self, base: PurePath) -> Bool {
 // Joins a path that isn't trusted, such as a name in an archive, and fails unless it stays under
 // this one. The result is this path followed by plain names, so use it in place of the original.
 pub fn PurePath.join_inside(self, other: PurePath) -> PurePath fails NotInside {
-  joined = @join(other) catch e {
+  joined = @join_as_written(other) catch e {
     match e {
       :component(problem) => fail :component(problem)
       :root(_) => fail :different_root

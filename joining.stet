@@ -6,6 +6,13 @@ part of purepath
 //
 // If `other` is in another dialect it's converted first, which is the only way that this can fail.
 pub fn PurePath.join(self, other: PurePath) -> PurePath fails ConvertError {
+  joined = @join_as_written(other)
+
+  // Windows doesn't follow the parent steps in a verbatim path, so they're followed here.
+  if joined.is_verbatim { joined.simplify() } else { joined }
+}
+
+fn PurePath.join_as_written(self, other: PurePath) -> PurePath fails ConvertError {
   next = other.convert(@dialect)
   if continues(@root, next.root) {
     return PurePath { ..self, components: @components + next.components }

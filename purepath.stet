@@ -8,6 +8,7 @@ part containment, converting, joining
 import ./names
 import ./roots
 import ./steps
+import ./verbatim
 
 pub type Dialect = names.Dialect
 pub type DriveLetter = roots.DriveLetter
@@ -22,6 +23,7 @@ pub type PurePath {
   pub readonly dialect: Dialect,
   pub readonly root: Root,
   pub readonly components: List<Text>,
+  pub readonly is_verbatim: Bool = false,  // It's written with the \\?\ of a long Windows path.
 }
 
 // This compares spellings, so a/../b isn't b, and C:\a isn't C:\A.
@@ -29,6 +31,14 @@ PurePath is Equal
 
 // Reads a path. It drops "." steps and repeated or trailing separators, and keeps parent steps.
 pub fn parse(dialect: Dialect, text: Str) -> PurePath fails ParseError {
+  if dialect is :windows and verbatim.to_plain(text) is some(plain) {
+    return PurePath { ..parse_plain(dialect, plain), is_verbatim: true }
+  }
+
+  parse_plain(dialect, text)
+}
+
+fn parse_plain(dialect: Dialect, text: Str) -> PurePath fails ParseError {
   (root, rest) = roots.split_root(dialect, text)
   PurePath { dialect, root, components: split_components(dialect, rest) }
 }
@@ -49,7 +59,7 @@ pub fn PurePath.is_absolute(self) -> Bool { @root.is_absolute() }
 PurePath is Shown {
   // Writes the path in its own dialect, so that it reads back as the same path.
   fn text(self) -> Text {
-    prefix = roots.prefix(@root)
+    prefix = if @is_verbatim { verbatim.prefix(@root) } else { roots.prefix(@root) }
     first = @components.first() else return if @root is :relative { "." } else { prefix }
     match @dialect {
       :posix => prefix + @components.join("/")

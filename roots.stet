@@ -18,9 +18,10 @@ pub type Root =
 
 pub type ParseError =
   | empty
-  | incomplete_share      // It starts with two separators, but lacks a server or a share.
+  | incomplete_share  // It starts with two separators, but lacks a server or a share.
   | bad_share_name(Text)  // This can't be the name of a server or a share.
-  | device_path           // Such as \\.\pipe\x, where a parent step can reach any other device.
+  | device_path  // Such as \\.\pipe\x, where a parent step can reach any other device.
+  | bad_verbatim_component(Text)  // It's empty, "." or "..", or has a slash.
 
 ParseError is Shown {
   fn text(self) -> Text {
@@ -29,6 +30,8 @@ ParseError is Shown {
       :incomplete_share => "a network path needs both a server and a share"
       :bad_share_name(name) => "\"{name}\" can't be the name of a server or a share"
       :device_path => "the path names a device, and not a drive or a share"
+      :bad_verbatim_component(component) =>
+        "a verbatim path can't have the component \"{component}\""
     }
   }
 }
