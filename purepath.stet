@@ -9,6 +9,7 @@ import ./names
 import ./roots
 import ./steps
 import ./verbatim
+import ./walks { destination, is_simple }
 
 pub type Dialect = names.Dialect
 pub type DriveLetter = roots.DriveLetter
@@ -73,5 +74,23 @@ PurePath is Shown {
 // kept, and those above a root are dropped. If a canceled name is a symbolic link, POSIX would have
 // gone somewhere else.
 pub fn PurePath.simplify(self) -> PurePath {
+  claim result.dialect == @dialect and result.root == @root and is_simple(result.components)
+  claim if roots.is_top(@root) { not result.components.has("..") }
+
+  // It leads to the same place, whatever the current folder is.
+  claim every start: [Text] {
+    if can_start_in(@root, start) {
+      destination(start, result.components) == destination(start, @components)
+    }
+  } by {
+    steps.resolving_keeps_destination(start, @components, roots.is_top(@root))
+  }
+
   PurePath { ..self, components: steps.resolve(@components, roots.is_top(@root)) }
+}
+
+// Whether a path with this root could start in the folder, which is given by its names from the
+// top.
+spec fn can_start_in(root: Root, folder: [Text]) -> Bool {
+  root is :relative | :drive_relative(_) or folder.size == 0
 }

@@ -1,11 +1,19 @@
 // Following a list of components, where ".." is a step to the parent.
 import ./names { Dialect }
+import ./walks { destination, is_simple }
 
 // Returns the components without the names that a parent step cancels. With `from_top`, they start
 // in a folder that's its own parent, so a step above it is dropped. Otherwise that step is kept.
 pub fn resolve(components: [Text], from_top: Bool) -> List<Text> {
+  claim result == resolved(components, from_top)
+
   var trail = List<Text>()
-  for component in components { follow(edit trail, component, from_top) }
+  for at, component in components {
+    invariant trail == resolved(components[..at], from_top)
+
+    follow(edit trail, component, from_top)
+  }
+
   trail
 }
 
@@ -36,4 +44,22 @@ fn follow(edit trail: List<Text>, component: Str, from_top: Bool) {
   } else if component != ".." or not from_top {
     trail.push(component)
   }
+}
+
+pub spec fn resolved(components: [Text], from_top: Bool) -> [Text] {
+  claim is_simple(result)
+  claim if from_top { not result.has("..") }
+  claim every component in result { components.has(component) }
+
+  last = components.last() else return []
+  before = resolved(components[..components.size - 1], from_top)
+  if last != ".." { return before + [last] }
+  if before.size > 0 and before[before.size - 1] != ".." { return before[..before.size - 1] }
+  if from_top { before } else { before + [last] }
+}
+
+pub proof fn resolving_keeps_destination(start: [Text], components: [Text], from_top: Bool) {
+  require if from_top { start.size == 0 }
+
+  claim destination(start, resolved(components, from_top)) == destination(start, components)
 }
