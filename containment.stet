@@ -23,21 +23,78 @@ NotInside is Shown {
 // Returns the way down from `base` to this path, which has no parent steps, or fails with the
 // reason that the path doesn't stay under it. A base is under itself, and gives ".".
 pub fn PurePath.relative_to(self, base: PurePath) -> PurePath fails NotInside {
+  claim if succeeds {
+    @dialect == base.dialect and roots.are_same(@root, base.root)
+  }
+
+  claim if succeeds { result.root is :relative and not result.components.has("..") }
+  claim if succeeds {
+    every name in result.components { names.flaw_in(@dialect, name) is none }
+  }
+
+  // Whatever the current folder is, the path ends up in the base's folder and then these names.
+  claim if succeeds {
+    every start: [Text] {
+      if can_start_in(@root, start) {
+        are_alike(
+          @dialect,
+          destination(start, @components),
+          destination(start, base.components) + result.components,
+        )
+      }
+    }
+  }
+
+  // A path that's written as the base and then more escapes exactly if the rest climbs out.
+  claim if @dialect == base.dialect
+      and @root == base.root
+      and @components.starts_with(base.components) {
+    if climbs_out(@components[base.components.size..]) {
+      fails :escapes
+    } else {
+      succeeds == @components.all(component => names.flaw_in(@dialect, component) is none)
+    }
+  }
+
   if @dialect != base.dialect { fail :different_dialect }
   if not roots.are_same(@root, base.root) { fail :different_root }
-  start = @arrival_at(base) else fail :outside
+  way_in = @arrival_at(base) else fail :outside
 
   // Since this isn't resolved from the top, any step above the base is kept, and comes first.
-  below = steps.resolve(@components[start..], false)
+  below = steps.resolve(@components[way_in..], false)
+  proof steps.climbing_shows_first(@components[way_in..])
   if below.first() is some("..") { fail :escapes }
 
   // C:\a\NUL is a device, and a zero byte or a trailing space can disguise a parent step.
   if @first_problem(@dialect) is some(problem) { fail :component(problem) }
+
+  prove @components[..way_in] + @components[way_in..] == @components
+  prove every start: [Text] {
+    if can_start_in(@root, start) {
+      are_alike(
+        @dialect,
+        destination(start, @components),
+        destination(start, base.components) + below,
+      )
+    }
+  } by {
+    steps.ends_below(
+      @dialect,
+      start,
+      base.components,
+      @components[..way_in],
+      @components[way_in..],
+      roots.is_top(@root),
+    )
+  }
+
   PurePath { dialect: @dialect, root: :relative, components: below }
 }
 
 // Whether this path is `base`, or stays under it.
 pub fn PurePath.is_inside(self, base: PurePath) -> Bool {
+  claim result == (@relative_to(base) succeeds)
+
   _ = @relative_to(base) catch _ { return false }
   true
 }
@@ -45,6 +102,15 @@ pub fn PurePath.is_inside(self, base: PurePath) -> Bool {
 // Joins a path that isn't trusted, such as a name in an archive, and fails unless it stays under
 // this one. The result is this path followed by plain names, so use it in place of the original.
 pub fn PurePath.join_inside(self, other: PurePath) -> PurePath fails NotInside {
+  claim if succeeds {
+    result.dialect == @dialect
+      and result.root == @root
+      and result.components.starts_with(@components)
+      and every name in result.components[@components.size..] {
+        name != ".." and names.flaw_in(@dialect, name) is none
+      }
+  }
+
   joined = @join_as_written(other) catch e {
     match e {
       :component(problem) => fail :component(problem)
@@ -63,6 +129,20 @@ pub fn PurePath.rebase(self, from: PurePath, to: PurePath) -> PurePath fails Not
 
 // Returns how many of this path's components it takes to reach `base`.
 fn PurePath.arrival_at(self, base: PurePath) -> Size? {
+  require roots.are_same(@root, base.root)
+
+  spec from_top = roots.is_top(@root)
+
+  claim if @components.starts_with(base.components) { result == base.components.size }
+  claim if result is some(count) {
+    count <= @components.size
+      and are_alike(
+        @dialect,
+        steps.resolved(@components[..count], from_top),
+        steps.resolved(base.components, from_top),
+      )
+  }
+
   // The parent steps that a base is written with, as in /a/../a, aren't an escape from it.
   if @components.starts_with(base.components) { return base.components.size }
   steps.arrival(@dialect, @components, base.simplify().components, roots.is_top(@root))

@@ -9,7 +9,7 @@ import ./names
 import ./roots
 import ./steps
 import ./verbatim
-import ./walks { destination, is_simple }
+import ./walks { are_alike, climbs_out, destination, is_simple }
 
 pub type Dialect = names.Dialect
 pub type DriveLetter = roots.DriveLetter

@@ -48,6 +48,12 @@ pub fn letter_of(root: Root) -> DriveLetter? {
 }
 
 pub fn are_same(a: Root, b: Root) -> Bool {
+  claim result == match (a, b) {
+    (:share(x), :share(y)) => x.server.lower_ascii() == y.server.lower_ascii()
+      and x.name.lower_ascii() == y.name.lower_ascii()
+    else => a == b
+  }
+
   if a is :share(x) and b is :share(y) {
     names.are_same(:windows, x.server, y.server) and names.are_same(:windows, x.name, y.name)
   } else {

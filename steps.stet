@@ -1,6 +1,6 @@
 // Following a list of components, where ".." is a step to the parent.
 import ./names { Dialect }
-import ./walks { destination, is_simple }
+import ./walks { are_alike, climbs_out, depth, destination, is_simple }
 
 // Returns the components without the names that a parent step cancels. With `from_top`, they start
 // in a folder that's its own parent, so a step above it is dropped. Otherwise that step is kept.
@@ -20,12 +20,20 @@ pub fn resolve(components: [Text], from_top: Bool) -> List<Text> {
 // Returns how many of the components it takes to first reach a folder, or none if they never do.
 // The folder has to be resolved already.
 pub fn arrival(dialect: Dialect, components: [Text], folder: [Text], from_top: Bool) -> Size? {
+  claim if result is some(count) {
+    count <= components.size and are_alike(dialect, resolved(components[..count], from_top), folder)
+  }
+
   if folder.is_empty() { return 0 }
 
   // `matched` counts the names that the trail and the folder start with in common. Keeping it saves
   // comparing the whole of both after each step.
   var trail = List<Text>(), matched = 0
   for at, component in components {
+    invariant trail == resolved(components[..at], from_top)
+    invariant 0 <= matched < folder.size and matched <= trail.size
+    invariant are_alike(dialect, trail[..matched], folder[..matched])
+
     follow(edit trail, component, from_top)
     matched = min(matched, trail.size)
     if trail.size == matched + 1 and names.are_same(dialect, trail[matched], folder[matched]) {
@@ -62,4 +70,38 @@ pub proof fn resolving_keeps_destination(start: [Text], components: [Text], from
   require if from_top { start.size == 0 }
 
   claim destination(start, resolved(components, from_top)) == destination(start, components)
+}
+
+pub proof fn climbing_shows_first(components: [Text]) {
+  spec trail = resolved(components, false)
+
+  claim climbs_out(components) == (trail.size > 0 and trail[0] == "..")
+  claim if not climbs_out(components) { trail.size == depth(components) and not trail.has("..") }
+}
+
+// A walk that reaches the base, and then doesn't climb out, ends below it.
+pub proof fn ends_below(
+  dialect: Dialect,
+  start: [Text],
+  base: [Text],
+  way_in: [Text],
+  rest: [Text],
+  from_top: Bool,
+) {
+  spec below = resolved(rest, false)
+
+  require if from_top { start.size == 0 }
+  require are_alike(dialect, resolved(way_in, from_top), resolved(base, from_top))
+  require not below.has("..")
+
+  claim are_alike(dialect, destination(start, way_in + rest), destination(start, base) + below)
+
+  resolving_keeps_destination(start, way_in, from_top)
+  resolving_keeps_destination(start, base, from_top)
+  walks.alike_walks_end_alike(dialect, start, resolved(way_in, from_top), resolved(base, from_top))
+
+  spec reached = destination(start, way_in)
+  walks.walks_add_up(start, way_in, rest)
+  resolving_keeps_destination(reached, rest, false)
+  walks.names_only_descend(reached, below)
 }
