@@ -37,6 +37,19 @@ pub fn PurePath.problems(self, dialect: Dialect) -> List<Problem> {
 // Returns the same path in another dialect, or fails if that would read it differently. Only a
 // relative path can pass, since even /a isn't \a, which depends on the current drive.
 pub fn PurePath.convert(self, target: Dialect) -> PurePath fails ConvertError {
+  claim if succeeds {
+    result.dialect == target and result.root == @root and result.components == @components
+  }
+
+  claim succeeds == (target == @dialect or (@root is :relative and @components.all(is_portable)))
+
+  // The failure names a component that's at fault, whenever there is one.
+  claim if target != @dialect and not @components.all(is_portable) {
+    fails :component(problem)
+      and @components.has(problem.component)
+      and names.flaw_in(problem.dialect, problem.component) == problem.flaw
+  }
+
   if target == @dialect { return self }
 
   // The path's own dialect counts too. Windows reads "a." as "a", and POSIX wouldn't.
@@ -59,4 +72,8 @@ fn PurePath.first_problem(self, dialect: Dialect) -> Problem? {
 fn problem_with(dialect: Dialect, component: Str) -> Problem? {
   flaw = try names.flaw_in(dialect, component)
   Problem { component, dialect, flaw }
+}
+
+spec fn is_portable(component: Text) -> Bool {
+  names.flaw_in(:posix, component) is none and names.flaw_in(:windows, component) is none
 }

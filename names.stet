@@ -26,6 +26,10 @@ const posix_separators = ascii_set("/")
 const windows_separators = ascii_set(`\/`)
 
 pub fn separators(dialect: Dialect) -> AsciiSet {
+  claim every byte: u8 {
+    result.has(byte) == (byte == '/' or (byte == '\\' and dialect is :windows))
+  }
+
   match dialect {
     :posix => posix_separators
     :windows => windows_separators

@@ -5,6 +5,9 @@ pub module
 
 part containment, converting, joining
 
+// Paths come from outside, so no text may cause a panic.
+must not panic
+
 import ./names
 import ./roots
 import ./steps
@@ -26,6 +29,7 @@ pub type PurePath {
   pub readonly components: List<Text>,
   pub readonly is_verbatim: Bool = false,  // It's written with the \\?\ of a long Windows path.
 }
+  claim every component in @components { is_one_component(@dialect, component) }
 
 // This compares spellings, so a/../b isn't b, and C:\a isn't C:\A.
 PurePath is Equal
@@ -45,8 +49,13 @@ fn parse_plain(dialect: Dialect, text: Str) -> PurePath fails ParseError {
 }
 
 fn split_components(dialect: Dialect, text: Str) -> List<Text> {
+  claim every component in result { is_one_component(dialect, component) }
+
   var components = List<Text>()
   for part in text.split_in(names.separators(dialect)) {
+    invariant every component in components { is_one_component(dialect, component) }
+
+    prove every byte in part.bytes { not names.separators(dialect).has(byte) }
     if part is not "" | "." { components.push(part) }
   }
 
@@ -93,4 +102,10 @@ pub fn PurePath.simplify(self) -> PurePath {
 // top.
 spec fn can_start_in(root: Root, folder: [Text]) -> Bool {
   root is :relative | :drive_relative(_) or folder.size == 0
+}
+
+spec fn is_one_component(dialect: Dialect, text: Str) -> Bool {
+  text != ""
+    and text != "."
+    and every byte in text.bytes { byte != '/' and (dialect is :posix or byte != '\\') }
 }
