@@ -111,6 +111,14 @@ pub fn PurePath.join_inside(self, other: PurePath) -> PurePath fails NotInside {
       }
   }
 
+  claim if other.dialect == @dialect and other.root is :relative {
+    if climbs_out(other.components) {
+      fails :escapes
+    } else if (@components + other.components).all(name => names.flaw_in(@dialect, name) is none) {
+      succeeds and result.components == @components + steps.resolved(other.components, false)
+    }
+  }
+
   joined = @join_as_written(other) catch e {
     match e {
       :component(problem) => fail :component(problem)
