@@ -20,3 +20,26 @@
    climbs above its start.
 5. A path that's printed reads back as the same path, so no name ever turns into a root.
 6. The answers depend on the text alone, and never on a disk or on the machine.
+
+## Other rules
+- POSIX reads `//a` as `/a`, as Linux and macOS do.
+- Parsing accepts a component with a flaw. Converting it fails, and so does a check that the path is
+  inside a folder, even if the flaw is in the base's part or a parent step cancels it.
+- A zero byte is forbidden in both dialects. Windows also forbids the other bytes below 32, and
+  `< > : " | ? *`, so a stream such as `a.txt:zone` counts as a flaw.
+- The reserved names are CON, PRN, AUX, NUL, CONIN$, CONOUT$, and COM or LPT with 1 to 9, ¹, ² or ³.
+  They're reserved in any case and with any extension, as they were before Windows 11.
+- No length is checked, since the limits depend on the file system.
+- Converting a path to its own dialect returns it as it is, flaws and all.
+- A server's or a share's name can't have a forbidden character, or be only dots and spaces.
+- A name that Windows would take for a root is printed after `.\`, as in `.\C:\a`.
+- Joining `C:b` goes on from a base on drive C, and replaces any other. Joining `\b` keeps the base's
+  drive or share.
+- A relative path is never inside an absolute base. `join_inside` is the call that starts it there.
+- A path isn't inside a base that only the current folder's name would connect it with, so `a` is
+  outside `..`.
+- The base's own parent steps aren't an escape, if the path starts with exactly the base's components.
+- A verbatim path (`\\?\`) keeps its prefix, which `is_verbatim` shows and containment ignores. It
+  can't have an empty component, `.`, `..` or a slash, so a join onto it is simplified. Its names
+  have the same flaws as in the plain form, since most programs couldn't open them.
+- `==` compares spellings, so it doesn't simplify or ignore case.

@@ -1,3 +1,91 @@
 # purepath
 
-POSIX and Windows paths as plain text, on any machine.
+A Stet package for paths that were written for another system. It parses, joins, simplifies and
+converts POSIX and Windows paths, and checks that one stays under a folder. It works on text alone,
+so it needs no permissions, and the answers are the same on any machine.
+
+Add it with `stet add DIR you/purepath`, where DIR is this folder.
+
+```stet
+import you/purepath { parse }
+
+test "a tour" {
+  out = parse(:windows, "c:/build/out")
+  expect out.root == :drive('C') and out.components == ["build", "out"]
+
+  // join_inside is the call for a path that you don't trust.
+  expect out.join_inside(parse(:posix, "lib/a.o")).text() == `C:\build\out\lib\a.o`
+  expect out.join_inside(parse(:posix, "../out2")) fails :escapes
+
+  expect not parse(:posix, "/data2").is_inside(parse(:posix, "/data"))
+  expect parse(:posix, "a/b/../c").simplify().convert(:windows).text() == `a\c`
+  expect parse(:posix, "src/aux.c").convert(:windows) fails :component(problem)
+    and problem.component == "aux.c"
+
+  // A path with a root moves to another dialect by naming a folder on each side.
+  file = parse(:posix, "/mnt/c/build/log")
+  expect file.rebase(parse(:posix, "/mnt/c"), parse(:windows, `C:\`)).text() == `C:\build\log`
+}
+```
+
+demo/main.stet is a program that uses it to plan the unpacking of an archive.
+
+## Calls
+
+| Call | What it does |
+|-|-|
+| `parse(dialect, text)` | Reads a `:posix` or `:windows` path into its `root` and `components`, or fails with a `ParseError`. |
+| `path.text()` | Writes it in its own dialect, as `"{path}"` does. |
+| `path.is_absolute()` | Says whether it's the same place whatever the current drive and folder are. |
+| `path.simplify()` | Cancels each `..` against the name before it. |
+| `base.join(path)` | Returns where `path` leads from `base`, which can be anywhere. A path in another dialect is converted first. |
+| `path.problems(dialect)` | Lists the components that the dialect would misread, each with its first flaw: a separator, a forbidden character, a reserved name, or a trailing dot or space. |
+| `path.convert(dialect)` | Returns a relative path in the other dialect, or fails with a `ConvertError` that names the component or the root. |
+| `path.relative_to(base)` | Returns the names that lead down from `base`, or fails with a `NotInside`: `:escapes`, `:outside`, `:different_root`, `:different_dialect` or `:component(problem)`. |
+| `path.is_inside(base)` | Says whether `relative_to` succeeds. A folder is inside itself. |
+| `base.join_inside(path)` | Joins, and fails with a `NotInside` unless the result stays under `base`. |
+| `path.rebase(from, to)` | Moves a path from under one folder to under another, in either dialect. |
+
+| Root | Dialect | Example | Absolute |
+|-|-|-|-|
+| `:relative` | both | `a/b` | no |
+| `:slash` | POSIX | `/a` | yes |
+| `:drive(letter)` | Windows | `C:\a`, `\\?\C:\a` | yes |
+| `:share(share)` | Windows | `\\server\share\a`, `\\?\UNC\server\share\a` | yes |
+| `:drive_relative(letter)` | Windows | `C:a` | no |
+| `:current_drive` | Windows | `\a` | no |
+
+Parsing drops `.` steps and repeated or trailing separators, and puts a drive's letter in upper
+case. It refuses an empty text, and a device path such as `\\.\pipe\x`. NOTES.md has the finer
+rules.
+
+**Text can't show what's on a disk.** A symbolic link under the base can still lead out of it, and
+a link or a short name such as `PROGRA~1` can lead into it. So use `is_inside` to allow a path, and
+don't take `false` as proof that it's somewhere else. Paths are converted one at a time, so `a` and
+`A` both convert, though Windows would keep them in one file.
+
+## What's proved
+
+These are about a path's root and components, in a tree with no links.
+
+- If `relative_to` or `is_inside` accepts a path, it has the base's root, and ends in the base's
+  folder or below it by whole components, whatever the current folder is. Windows names are compared
+  without regard to ASCII case.
+- A path that's written as the base and then more is reported as escaping if the rest ever climbs
+  above the base. Otherwise it's accepted, unless a component has a flaw.
+- `join_inside` only returns the base followed by names that have no flaw and aren't `..`.
+- A conversion keeps the root and every component, and no component has a separator of the target.
+  Between two dialects, it succeeds exactly when the path is relative and no component has a flaw in
+  either. If one has, the failure names such a component.
+- A simplified path leads to the same place, and has `..` only at the start, and not after a root
+  that's the top of a tree.
+- No call panics, on any text.
+
+## What's only tested
+
+- Reading text into a root and components, and that a printed path reads back the same.
+- Which names and characters count as flaws, and the list that `problems` gives.
+- `join` and `rebase`, and the verdict on a path that isn't written starting with the base's own
+  components. Those verdicts are compared with a model, for all short paths.
+
+The Windows rules follow its documented behavior, and haven't been run against Windows itself.

@@ -1,0 +1,22 @@
+// Plans where the entries of an archive from a POSIX machine would go in a Windows folder, and says
+// why any of them has to be left out.
+import purepath { PurePath, parse }
+
+fn plan(folder: PurePath, entry: Str) -> Text {
+  target = folder.join_inside(parse(:posix, entry)) catch e { return "skip {entry}: {e}" }
+  "copy {entry} to {target}"
+}
+
+fn main() {
+  folder = parse(:windows, `\\nas\builds\app`)
+  entries = [
+    "./src/main.c",
+    "doc/../README",
+    "../app2/run",
+    "/etc/passwd",
+    "src/aux.c",
+    `..\evil`,
+    "why?",
+  ]
+  for entry in entries { Console.print(plan(folder, entry)) }
+}

@@ -1,0 +1,16 @@
+import system { FakeLog, FakeStdout }
+
+test "only the safe entries are copied" {
+  var stdout = FakeStdout.new()
+  code = with Console = edit stdout, Log = FakeLog.new() { main() }
+  expect code == 0
+  expect stdout.out.utf8_lossy().lines() == [
+    `copy ./src/main.c to \\nas\builds\app\src\main.c`,
+    `copy doc/../README to \\nas\builds\app\README`,
+    "skip ../app2/run: the path escapes from the base by a parent step",
+    "skip /etc/passwd: the path and the base have different roots",
+    `skip src/aux.c: on Windows, "aux.c" is reserved for a device`,
+    `skip ..\evil: on Windows, "..\evil" contains a separator`,
+    `skip why?: on Windows, "why?" contains the forbidden character '?'`,
+  ]
+}
