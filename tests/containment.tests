@@ -107,3 +107,10 @@ test "every short path gets the verdict that a walk through a tree gives" {
 fn steps_up_from(folder: Str, walk: [Text]) -> Bool {
   any i in 1..walk.size { walk[i - 1] == folder and walk[i].size <= folder.size }
 }
+
+// Comparing the whole base after each step would take billions of comparisons here.
+test "a long path that keeps coming close to a long base is still quick to check" {
+  deep = "/a".repeat(100_000)
+  path = posix(deep + "/c/..".repeat(100_000) + "/b/x")
+  expect path.relative_to(posix(deep + "/b")) == posix("x")
+}
