@@ -68,7 +68,6 @@ pub fn PurePath.relative_to(self, base: PurePath) -> PurePath fails NotInside {
   // C:\a\NUL is a device, and a zero byte or a trailing space can disguise a parent step.
   if @first_problem(@dialect) is some(problem) { fail :component(problem) }
 
-  prove @components[..way_in] + @components[way_in..] == @components
   prove every start: [Text] {
     if can_start_in(@root, start) {
       are_alike(

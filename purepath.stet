@@ -53,8 +53,6 @@ fn split_components(dialect: Dialect, text: Str) -> List<Text> {
 
   var components = List<Text>()
   for part in text.split_in(names.separators(dialect)) {
-    invariant every component in components { is_one_component(dialect, component) }
-
     prove every byte in part.bytes { not names.separators(dialect).has(byte) }
     if part is not "" | "." { components.push(part) }
   }

@@ -8,11 +8,7 @@ pub fn resolve(components: [Text], from_top: Bool) -> List<Text> {
   claim result == resolved(components, from_top)
 
   var trail = List<Text>()
-  for at, component in components {
-    invariant trail == resolved(components[..at], from_top)
-
-    follow(edit trail, component, from_top)
-  }
+  for component in components { follow(edit trail, component, from_top) }
 
   trail
 }
@@ -54,6 +50,7 @@ fn follow(edit trail: List<Text>, component: Str, from_top: Bool) {
   }
 }
 
+// What `resolve` returns, for the proofs.
 pub spec fn resolved(components: [Text], from_top: Bool) -> [Text] {
   claim is_simple(result)
   claim if from_top { not result.has("..") }
@@ -72,6 +69,7 @@ pub proof fn resolving_keeps_destination(start: [Text], components: [Text], from
   claim destination(start, resolved(components, from_top)) == destination(start, components)
 }
 
+// A walk that's ever above its start resolves to one that begins with a parent step.
 pub proof fn climbing_shows_first(components: [Text]) {
   spec trail = resolved(components, false)
 
@@ -96,10 +94,12 @@ pub proof fn ends_below(
 
   claim are_alike(dialect, destination(start, way_in + rest), destination(start, base) + below)
 
+  // The way in and the base end alike, since their resolved forms do.
   resolving_keeps_destination(start, way_in, from_top)
   resolving_keeps_destination(start, base, from_top)
   walks.alike_walks_end_alike(dialect, start, resolved(way_in, from_top), resolved(base, from_top))
 
+  // From there, the rest only goes down.
   spec reached = destination(start, way_in)
   walks.walks_add_up(start, way_in, rest)
   resolving_keeps_destination(reached, rest, false)
