@@ -31,6 +31,12 @@ ConvertError is Shown {
 // Returns a Problem for each component that the dialect would misread, in order. The dialect can be
 // the path's own, or one that it may be copied to.
 pub fn PurePath.problems(self, dialect: Dialect) -> List<Problem> {
+  claim result.map(problem => problem.component)
+    == @components.filter(component => names.flaw_in(dialect, component) is not none)
+  claim every problem in result {
+    problem.dialect == dialect and names.flaw_in(dialect, problem.component) == problem.flaw
+  }
+
   @components.filter_map(component => problem_with(dialect, component))
 }
 

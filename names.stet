@@ -56,6 +56,20 @@ pub fn is_forbidden(dialect: Dialect, byte: u8) -> Bool {
 // Returns the first flaw that a component has, in the order of Flaw's cases. A parent step has
 // none.
 pub fn flaw_in(dialect: Dialect, component: Str) -> Flaw? {
+  // The other claims rely on this function, so here is what NOTES.md says of it.
+  claim (result is none) == (component == ".." or is_plain_name(dialect, component))
+
+  // The flaw that it reports is really there.
+  claim match result {
+    none => true
+    some(:separator) => component.has('/') or (dialect is :windows and component.has('\\'))
+    some(:forbidden_character(c)) => any byte in component.bytes {
+      Char(byte) == c and not is_plain_byte(dialect, byte)
+    }
+    some(:reserved_name) => dialect is :windows and is_reserved(component)
+    some(:trailing_dot_or_space) => dialect is :windows and ends_with_dot_or_space(component)
+  }
+
   if component == ".." { return none }
   if component.find_in(separators(dialect)) is not none { return :separator }
   if component.bytes.find_where(byte => is_forbidden(dialect, byte)) is some(at) {
@@ -71,8 +85,34 @@ pub fn flaw_in(dialect: Dialect, component: Str) -> Flaw? {
 // Windows ignores an extension and any spaces before it, so "nul .txt" is NUL. Windows 11 has
 // dropped most of that rule, but a path's text doesn't say which version will read it.
 fn is_device_name(name: Str) -> Bool {
+  claim result == is_reserved(name)
+
   stem = name.cut('.').0.trim_end_chars(" ").upper_ascii()
   if stem is "CON" | "PRN" | "AUX" | "NUL" | "CONIN$" | "CONOUT$" { return true }
   number = stem.strip_prefix("COM") else stem.strip_prefix("LPT") else return false
   number is "1" | "2" | "3" | "4" | "5" | "6" | "7" | "8" | "9" | "¹" | "²" | "³"
+}
+
+// The rest of this file says the same for the claims. Keep it apart from the code above, so that
+// one slip can't change both.
+spec fn is_plain_name(dialect: Dialect, name: [u8]) -> Bool {
+  (every byte in name { is_plain_byte(dialect, byte) })
+    and (dialect is :posix or not (is_reserved(name) or ends_with_dot_or_space(name)))
+}
+
+spec fn is_plain_byte(dialect: Dialect, byte: u8) -> Bool {
+  match dialect {
+    :posix => byte is not 0 | '/'
+    :windows => byte >= 32 and byte is not '/' | '\\' | '<' | '>' | ':' | '"' | '|' | '?' | '*'
+  }
+}
+
+spec fn ends_with_dot_or_space(name: [u8]) -> Bool { name.ends_with(".") or name.ends_with(" ") }
+
+spec fn is_reserved(name: [u8]) -> Bool {
+  stem = name.cut('.').0.trim_end_chars(" ").lower_ascii()
+  stem is "con" | "prn" | "aux" | "nul" | "conin$" | "conout$"
+    or stem is "com1" | "com2" | "com3" | "com4" | "com5" | "com6" | "com7" | "com8" | "com9"
+    or stem is "lpt1" | "lpt2" | "lpt3" | "lpt4" | "lpt5" | "lpt6" | "lpt7" | "lpt8" | "lpt9"
+    or stem is "com¹" | "com²" | "com³" | "lpt¹" | "lpt²" | "lpt³"
 }

@@ -7,6 +7,8 @@ test flaw_in {
   :windows, `a\b`       => :separator
   :windows, `..\x`      => :separator
   :windows, "a:b?"      => :forbidden_character(':')
+  :windows, `a:\b`      => :separator
+  :windows, "nul.?"     => :forbidden_character('?')
   :windows, "é\n"       => :forbidden_character('\n')
   :windows, "a."        => :trailing_dot_or_space
   :windows, "a "        => :trailing_dot_or_space
@@ -33,6 +35,14 @@ test "a device's name is reserved in any case, and with any extension" {
     each("CON", "prn", "Aux", "nul", "COM1", "com9", "LPT1", "lpt³", "COM¹", "conin$", "CONOUT$")
   ending = each("", ".txt", ".tar.gz", " .txt", " ", ".")
   expect flaw_in(:windows, "{device}{ending}") == :reserved_name
+}
+
+test "COM and LPT are reserved with just twelve characters after them" {
+  port = each("COM", "lpt")
+  reserved = List
+    .filled_by(256, code => "{Char(u8(code))}")
+    .filter(number => flaw_in(:windows, "{port}{number}") == :reserved_name)
+  expect reserved.join("") == "123456789²³¹"
 }
 
 test "a name that only resembles a device's isn't reserved" {

@@ -1,4 +1,4 @@
-import purepath { Share, parse }
+import purepath { Problem, Share, parse }
 import ./samples { windows }
 
 test "a verbatim path has the root and components of its plain form" {
@@ -17,6 +17,13 @@ expect samples.posix(`\\?\C:\a`).components == [`\\?\C:\a`]
 test "a verbatim path can't have what only the plain form would tidy" {
   component = each("", ".", "..", "a/b")
   expect parse(:windows, `\\?\C:\` + component + `\c`) fails :bad_verbatim_component(component)
+}
+
+test "a verbatim path's names have the same flaws as in the plain form" {
+  expect windows(each(`\\?\C:\nul\ok\a.`, `\\?\UNC\host\docs\nul\ok\a.`)).problems(:windows) == [
+    Problem { component: "nul", dialect: :windows, flaw: :reserved_name },
+    Problem { component: "a.", dialect: :windows, flaw: :trailing_dot_or_space },
+  ]
 }
 
 test "a verbatim path has to be on a drive or a share" {
