@@ -9,18 +9,21 @@ pub fn PurePath.join(self, other: PurePath) -> PurePath fails ConvertError {
   joined = @join_as_written(other)
 
   // Windows doesn't follow the parent steps in a verbatim path, so they're followed here.
-  if joined.is_verbatim { joined.simplify() } else { joined }
+  if @is_verbatim and (continues(@root, other.root) or other.root is :current_drive) {
+    return PurePath { ..joined.simplify(), is_verbatim: true }
+  }
+
+  joined
 }
 
+// This keeps every parent step, so it takes a verbatim base in its plain form.
 fn PurePath.join_as_written(self, other: PurePath) -> PurePath fails ConvertError {
   next = other.convert(@dialect)
   if continues(@root, next.root) {
-    return PurePath { ..self, components: @components + next.components }
+    return PurePath { dialect: @dialect, root: @root, components: @components + next.components }
   }
 
-  if next.root is :current_drive {
-    return PurePath { ..self, root: top_of(@root), components: next.components }
-  }
+  if next.root is :current_drive { return PurePath { ..next, root: top_of(@root) } }
 
   next
 }

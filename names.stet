@@ -100,7 +100,7 @@ spec fn is_plain_name(dialect: Dialect, name: [u8]) -> Bool {
     and (dialect is :posix or not (is_reserved(name) or ends_with_dot_or_space(name)))
 }
 
-spec fn is_plain_byte(dialect: Dialect, byte: u8) -> Bool {
+pub spec fn is_plain_byte(dialect: Dialect, byte: u8) -> Bool {
   match dialect {
     :posix => byte is not 0 | '/'
     :windows => byte >= 32 and byte is not '/' | '\\' | '<' | '>' | ':' | '"' | '|' | '?' | '*'

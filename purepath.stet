@@ -10,6 +10,7 @@ must not panic
 
 import ./names
 import ./roots
+import ./spellings { components_in, is_one_component }
 import ./steps
 import ./verbatim
 import ./walks { are_alike, climbs_out, destination, is_simple }
@@ -30,6 +31,11 @@ pub type PurePath {
   pub readonly is_verbatim: Bool = false,  // It's written with the \\?\ of a long Windows path.
 }
   claim every component in @components { is_one_component(@dialect, component) }
+  claim roots.belongs_to(@dialect, @root)
+
+  // Windows neither resolves a verbatim path against a current folder, nor follows its parent
+  // steps.
+  claim if @is_verbatim { @root is :drive(_) | :share(_) and not @components.has("..") }
 
 // This compares spellings, so a/../b isn't b, and C:\a isn't C:\A.
 PurePath is Equal
@@ -44,20 +50,32 @@ pub fn parse(dialect: Dialect, text: Str) -> PurePath fails ParseError {
 }
 
 fn parse_plain(dialect: Dialect, text: Str) -> PurePath fails ParseError {
+  claim if succeeds and result.root is :drive(_) | :share(_) {
+    every component in result.components { components_in(dialect, text).has(component) }
+  }
+
   (root, rest) = roots.split_root(dialect, text)
+  proof if root is :drive(_) | :share(_) and rest != "" {
+    spellings.splits_at(dialect, text, text.size - rest.size - 1)
+  }
+
   PurePath { dialect, root, components: split_components(dialect, rest) }
 }
 
 fn split_components(dialect: Dialect, text: Str) -> List<Text> {
-  claim every component in result { is_one_component(dialect, component) }
+  claim result == components_in(dialect, text)
 
-  var components = List<Text>()
-  for part in text.split_in(names.separators(dialect)) {
-    prove every byte in part.bytes { not names.separators(dialect).has(byte) }
+  var components = List<Text>(), rest = text
+  loop {
+    invariant components + components_in(dialect, rest) == components_in(dialect, text)
+    decreases rest.size
+
+    (part, after) = rest.cut_in(names.separators(dialect))
+    prove every byte in part.bytes { not spellings.is_separator(dialect, byte) }
+    proof if after is not none { spellings.splits_at(dialect, rest, part.size) }
     if part is not "" | "." { components.push(part) }
+    rest = after else return components
   }
-
-  components
 }
 
 // Whether the path leads to the same place whatever the current drive and folder are. On Windows,
@@ -100,10 +118,4 @@ pub fn PurePath.simplify(self) -> PurePath {
 // top.
 spec fn can_start_in(root: Root, folder: [Text]) -> Bool {
   root is :relative | :drive_relative(_) or folder.size == 0
-}
-
-spec fn is_one_component(dialect: Dialect, text: Str) -> Bool {
-  text != ""
-    and text != "."
-    and every byte in text.bytes { byte != '/' and (dialect is :posix or byte != '\\') }
 }

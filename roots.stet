@@ -1,5 +1,6 @@
 // The kinds of root that a path can have, and how each is read and written.
 import ./names { Dialect }
+import ./spellings { components_in }
 
 // Always in upper case, so that a drive has one spelling.
 pub type DriveLetter = Char where 'A' <= it <= 'Z'
@@ -42,6 +43,22 @@ pub fn Root.is_absolute(self) -> Bool { self is :slash | :drive(_) | :share(_) }
 // Whether the root is the top of a tree, and so its own parent.
 pub fn is_top(root: Root) -> Bool { root is not :relative | :drive_relative(_) }
 
+// Whether a path in the dialect can have this root.
+pub spec fn belongs_to(dialect: Dialect, root: Root) -> Bool {
+  match root {
+    :relative => true
+    :slash => dialect is :posix
+    :current_drive | :drive_relative(_) | :drive(_) => dialect is :windows
+    :share(share) =>
+      dialect is :windows and is_share_name(share.server) and is_share_name(share.name)
+  }
+}
+
+spec fn is_share_name(name: [u8]) -> Bool {
+  (every byte in name { names.is_plain_byte(:windows, byte) })
+    and any byte in name { byte is not '.' | ' ' }
+}
+
 // Returns the drive that a root names, if it names one.
 pub fn letter_of(root: Root) -> DriveLetter? {
   if root is :drive(letter) | :drive_relative(letter) { letter } else { none }
@@ -81,6 +98,15 @@ pub fn would_absorb(root: Root, first: Str) -> Bool {
 
 // Returns a path's root, and the text that follows it.
 pub fn split_root(dialect: Dialect, text: Str) -> (Root, Str) fails ParseError {
+  claim if succeeds { belongs_to(dialect, result.0) }
+
+  // An absolute root ends at a separator, so it doesn't leave a part of a name behind.
+  claim if succeeds and result.0 is :drive(_) | :share(_) and result.1 != "" {
+    text.ends_with(result.1)
+      and result.1.size < text.size
+      and spellings.is_separator(dialect, text[text.size - result.1.size - 1])
+  }
+
   // An empty text is usually a setting that was left out, so it isn't taken for the current folder.
   if text.is_empty() { fail :empty }
 
