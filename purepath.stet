@@ -3,7 +3,7 @@
 
 pub module
 
-part containment, converting, joining
+part containment, converting, joining, proofs/round_trip
 
 // Paths come from outside, so no text may cause a panic.
 must not panic
@@ -85,6 +85,8 @@ pub fn PurePath.is_absolute(self) -> Bool { @root.is_absolute() }
 PurePath is Shown {
   // Writes the path in its own dialect, so that it reads back as the same path.
   fn text(self) -> Text {
+    claim result == spelling_of(self)
+
     prefix = if @is_verbatim { verbatim.prefix(@root) } else { roots.prefix(@root) }
     first = @components.first() else return if @root is :relative { "." } else { prefix }
     match @dialect {
@@ -92,6 +94,18 @@ PurePath is Shown {
       :windows if roots.would_absorb(@root, first) => prefix + `.\` + @components.join(`\`)
       :windows => prefix + @components.join(`\`)
     }
+  }
+}
+
+// Callers hand the text to a system, so this carries the other claims over to what that's given. In
+// particular, no name turns into a root, and no two paths print alike.
+pub proof fn reads_back(path: PurePath) {
+  claim parse(path.dialect, path.text()) == path
+
+  if path.is_verbatim {
+    verbatim_reads_back(path, path.text())
+  } else {
+    plain_reads_back(path, path.text())
   }
 }
 
@@ -118,4 +132,24 @@ pub fn PurePath.simplify(self) -> PurePath {
 // top.
 spec fn can_start_in(root: Root, folder: [Text]) -> Bool {
   root is :relative | :drive_relative(_) or folder.size == 0
+}
+
+spec fn spelling_of(path: PurePath) -> [u8] {
+  start = if path.is_verbatim {
+    verbatim.spelling_of(path.root)
+  } else {
+    roots.spelling_of(path.root)
+  }
+
+  start + after_root(path)
+}
+
+spec fn after_root(path: PurePath) -> [u8] {
+  joined = path.components.join([spellings.usual_separator(path.dialect)])
+  match (path.dialect, path.root, path.components.first()) {
+    (_, :relative, none) => "."
+    (:windows, :relative, some(first)) if first.has(':') => `.\`.bytes + joined
+    (:windows, :current_drive, some("??")) => `.\`.bytes + joined
+    else => joined
+  }
 }

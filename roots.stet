@@ -80,6 +80,8 @@ pub fn are_same(a: Root, b: Root) -> Bool {
 
 // Returns what comes before a path's first component.
 pub fn prefix(root: Root) -> Text {
+  claim result == spelling_of(root)
+
   match root {
     :relative => ""
     :slash => "/"
@@ -87,6 +89,17 @@ pub fn prefix(root: Root) -> Text {
     :drive_relative(letter) => "{letter}:"
     :drive(letter) => "{letter}:\\"
     :share(share) => "\\\\{share.server}\\{share.name}\\"
+  }
+}
+
+pub spec fn spelling_of(root: Root) -> [u8] {
+  match root {
+    :relative => ""
+    :slash => "/"
+    :current_drive => `\`
+    :drive_relative(letter) => [u8(letter), ':']
+    :drive(letter) => [u8(letter), ':', '\\']
+    :share(share) => `\\`.bytes + share.server + `\` + share.name + `\`
   }
 }
 

@@ -6,6 +6,10 @@ pub spec fn is_separator(dialect: Dialect, byte: u8) -> Bool {
   byte == '/' or (byte == '\\' and dialect is :windows)
 }
 
+pub spec fn usual_separator(dialect: Dialect) -> u8 {
+  if dialect is :posix { '/' } else { '\\' }
+}
+
 pub spec fn is_one_component(dialect: Dialect, text: [u8]) -> Bool {
   text != "" and text != "." and every byte in text { not is_separator(dialect, byte) }
 }
