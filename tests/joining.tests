@@ -6,29 +6,80 @@ fn joined(dialect: Dialect, base: Str, other: Str) -> Text {
 }
 
 test joined {
-  :posix, "/a", "b/c"               => "/a/b/c"
-  :posix, "/", "b"                  => "/b"
-  :posix, ".", "b"                  => "b"
-  :posix, "a", "."                  => "a"
-  :posix, "a", "../b"               => "a/../b"
-  :posix, "a", "/b"                 => "/b"
-  :windows, `C:\a`, "b"             => `C:\a\b`
-  :windows, "C:", "b"               => "C:b"
-  :windows, `\`, "b"                => `\b`
-  :windows, `\\host\docs`, "b"      => `\\host\docs\b`
-  :windows, `C:\a`, `\b`            => `C:\b`
-  :windows, "C:a", `\b`             => `C:\b`
-  :windows, "a", `\b`               => `\b`
-  :windows, `\a`, `\b`              => `\b`
-  :windows, `\\host\docs\a`, `\b`   => `\\host\docs\b`
-  :windows, `C:\a`, "c:b"           => `C:\a\b`
-  :windows, "C:a", "C:b"            => `C:a\b`
-  :windows, `C:\a`, "D:b"           => "D:b"
-  :windows, "a", "C:b"              => "C:b"
-  :windows, `\\host\docs\a`, "C:b"  => "C:b"
-  :windows, `C:\a`, `C:\b`          => `C:\b`
-  :windows, `C:\a`, `\\host\docs\b` => `\\host\docs\b`
-  :windows, `\`, `??\C:\b`          => `\.\??\C:\b`
+  :posix, "/a", "b/c"                  => "/a/b/c"
+  :posix, "/", "b"                     => "/b"
+  :posix, ".", "b"                     => "b"
+  :posix, "a", "."                     => "a"
+  :posix, "a", "../b"                  => "a/../b"
+  :posix, "a", "/b"                    => "/b"
+  :windows, `C:\a`, "b"                => `C:\a\b`
+  :windows, "C:", "b"                  => "C:b"
+  :windows, `\`, "b"                   => `\b`
+  :windows, `\\host\docs`, "b"         => `\\host\docs\b`
+  :windows, `C:\a`, `\b`               => `C:\b`
+  :windows, "C:a", `\b`                => `C:\b`
+  :windows, "a", `\b`                  => `\b`
+  :windows, `\a`, `\b`                 => `\b`
+  :windows, `\\host\docs\a`, `\b`      => `\\host\docs\b`
+  :windows, `C:\a`, "c:b"              => `C:\a\b`
+  :windows, "C:a", "C:b"               => `C:a\b`
+  :windows, `C:\a`, "D:b"              => "D:b"
+  :windows, "a", "C:b"                 => "C:b"
+  :windows, `\\host\docs\a`, "C:b"     => "C:b"
+  :windows, `\a`, "C:b"                => "C:b"
+  :windows, `\\host\docs\c`, `\a\..\b` => `\\host\docs\a\..\b`
+  :windows, `C:\a`, `C:\b`             => `C:\b`
+  :windows, `C:\a`, `\\host\docs\b`    => `\\host\docs\b`
+  :windows, `\`, `??\C:\b`             => `\.\??\C:\b`
+}
+
+// A model of a Windows shell, which has a current volume, and a current folder on each volume.
+data Shell { volume: Text, folders: Map<Text, Text> }
+
+fn Shell.change_folder(edit self, path: Str) {
+  var rest: Text = path.replace(`\\?\UNC`, `\`).trim_prefix(`\\?\`)
+  if @folders.keys().first_where(volume => rest.starts_with(volume)) is some(volume) {
+    @volume = volume
+    rest = rest.trim_prefix(volume)
+  }
+
+  var folder: Text = if rest.starts_with(`\`) { "" } else { @folders[@volume] }
+  for step in rest.split('\\').filter(step => step is not "" | ".") {
+    folder = if step == ".." { folder.cut_last('\\').0 } else { folder + `\` + step }
+  }
+
+  @folders[@volume] = folder
+}
+
+// Returns where a shell that starts on a volume is, after it goes to each path in turn.
+fn after_going(volume: Str, paths: [Text]) -> Text {
+  var shell = Shell {
+    volume,
+    folders: Map.of_pairs([
+      ("C:", `\1\2\3`),
+      ("D:", `\4\5`),
+      (`\\host\docs`, `\6`),
+      ("Z:", `\7\8`),
+    ]),
+  }
+
+  for path in paths { shell.change_folder(path) }
+  shell.volume + shell.folders[shell.volume]
+}
+
+test "a joined path leads a shell where the two paths would in turn" {
+  roots = [`.\`, `\`, "C:", "D:", `C:\`, `D:\`, `\\host\docs\`, `\\?\C:\`, `\\?\UNC\host\docs\`]
+  paths = samples.paths_of(:windows, roots, [`a\`, `b\`, `..\`], 2)
+
+  // No path names Z:, since text can't show whether C:b goes on from a base with no drive.
+  volume = each("Z:", `\\host\docs`)
+  for base in paths {
+    for other in paths {
+      in_one = after_going(volume, [base.join(other).text()])
+      expect (base, other, in_one)
+        == (base, other, after_going(volume, [base.text(), other.text()]))
+    }
+  }
 }
 
 test "a path in another dialect is converted before it's joined" {

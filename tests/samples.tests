@@ -22,6 +22,18 @@ pub fn awkward_paths(dialect: Dialect) -> List<PurePath> {
   paths
 }
 
+// Returns the paths that are one of the roots and then up to `most` steps.
+pub fn paths_of(dialect: Dialect, roots: [Str], steps: [Str], most: Int) -> List<PurePath> {
+  var paths = List<PurePath>()
+  for root in roots {
+    for rest in texts_of(steps, most) {
+      paths.push(parse(dialect, root + rest) catch _ { continue })
+    }
+  }
+
+  paths
+}
+
 pub fn posix(text: Str) -> PurePath {
   parse(:posix, text) catch e { panic("{e}") }
 }
