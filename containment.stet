@@ -23,10 +23,9 @@ NotInside is Shown {
 // Returns the way down from `base` to this path, which has no parent steps, or fails with the
 // reason that the path doesn't stay under it. A base is under itself, and gives ".".
 pub fn PurePath.relative_to(self, base: PurePath) -> PurePath fails NotInside {
-  claim if succeeds {
-    @dialect == base.dialect and roots.are_same(@root, base.root)
-  }
+  spec is_comparable = @dialect == base.dialect and roots.are_same(@root, base.root)
 
+  claim if succeeds { is_comparable and result.dialect == @dialect }
   claim if succeeds { result.root is :relative and not result.components.has("..") }
   claim if succeeds {
     every name in result.components { names.flaw_in(@dialect, name) is none }
@@ -54,6 +53,26 @@ pub fn PurePath.relative_to(self, base: PurePath) -> PurePath fails NotInside {
     } else {
       succeeds == @components.all(component => names.flaw_in(@dialect, component) is none)
     }
+  }
+
+  // The verdict on any path, however it's spelled.
+  claim if @dialect != base.dialect {
+    fails :different_dialect
+  } else if not is_comparable {
+    fails :different_root
+  } else if way_into(base, self) is some(count) {
+    if climbs_out(@components[count..]) {
+      fails :escapes
+    } else if has_no_flaw(@dialect, @components) {
+      succeeds and result.components == steps.resolved(@components[count..], false)
+    } else {
+      fails :component(problem)
+        and @components.has(problem.component)
+        and problem.dialect == @dialect
+        and names.flaw_in(@dialect, problem.component) == problem.flaw
+    }
+  } else {
+    fails :outside
   }
 
   if @dialect != base.dialect { fail :different_dialect }
@@ -88,6 +107,37 @@ pub fn PurePath.relative_to(self, base: PurePath) -> PurePath fails NotInside {
   }
 
   PurePath { dialect: @dialect, root: :relative, components: below }
+}
+
+// An ordinary path under the base is never refused, whatever case its names have on Windows.
+pub proof fn accepts_ordinary_paths(path: PurePath, base: PurePath) {
+  spec count = base.components.size
+
+  require path.dialect == base.dialect, roots.are_same(path.root, base.root)
+  require not path.components.has(".."), has_no_flaw(path.dialect, path.components)
+  require count <= path.components.size
+  require are_alike(path.dialect, path.components[..count], base.components)
+
+  claim path.relative_to(base).components == path.components[count..]
+
+  spec from_top = roots.is_top(base.root)
+  prove every i in 0..count { base.components[i] != ".." } by {
+    if base.components[i] == ".." {
+      prove path.components[i].size == 2
+        and path.components[i][0] == '.'
+        and path.components[i][1] == '.'
+    }
+  }
+
+  steps.names_stay(base.components, from_top)
+  prove every n in 0..=count {
+    steps.resolved(path.components[..n], from_top) == path.components[..n]
+  } by {
+    steps.names_stay(path.components[..n], from_top)
+  }
+
+  prove way_into(base, path) == count
+  steps.names_stay(path.components[count..], false)
 }
 
 // Whether this path is `base`, or stays under it.
@@ -140,6 +190,7 @@ fn PurePath.arrival_at(self, base: PurePath) -> Size? {
 
   spec from_top = roots.is_top(@root)
 
+  claim if @dialect == base.dialect { result == way_into(base, self) }
   claim if @components.starts_with(base.components) { result == base.components.size }
   claim if result is some(count) {
     count <= @components.size
@@ -153,4 +204,20 @@ fn PurePath.arrival_at(self, base: PurePath) -> Size? {
   // The parent steps that a base is written with, as in /a/../a, aren't an escape from it.
   if @components.starts_with(base.components) { return base.components.size }
   steps.arrival(@dialect, @components, base.simplify().components, roots.is_top(@root))
+}
+
+// How many of a path's components lead to the base: its own, or else the fewest that reach it.
+spec fn way_into(base: PurePath, path: PurePath) -> Int? {
+  if path.components.starts_with(base.components) { return base.components.size }
+  from_top = roots.is_top(base.root)
+  steps.first_arrival(
+    base.dialect,
+    path.components,
+    steps.resolved(base.components, from_top),
+    from_top,
+  )
+}
+
+spec fn has_no_flaw(dialect: Dialect, components: [Text]) -> Bool {
+  every component in components { names.flaw_in(dialect, component) is none }
 }

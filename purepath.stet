@@ -115,6 +115,8 @@ pub proof fn reads_back(path: PurePath) {
 pub fn PurePath.simplify(self) -> PurePath {
   claim result.dialect == @dialect and result.root == @root and is_simple(result.components)
   claim if roots.is_top(@root) { not result.components.has("..") }
+  claim result.components == steps.resolved(@components, roots.is_top(@root))
+  claim result.is_verbatim == @is_verbatim
 
   // It leads to the same place, whatever the current folder is.
   claim every start: [Text] {

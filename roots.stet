@@ -41,7 +41,11 @@ ParseError is Shown {
 pub fn Root.is_absolute(self) -> Bool { self is :slash | :drive(_) | :share(_) }
 
 // Whether the root is the top of a tree, and so its own parent.
-pub fn is_top(root: Root) -> Bool { root is not :relative | :drive_relative(_) }
+pub fn is_top(root: Root) -> Bool {
+  claim result == (root is :slash | :current_drive | :drive(_) | :share(_))
+
+  root is not :relative | :drive_relative(_)
+}
 
 // Whether a path in the dialect can have this root.
 pub spec fn belongs_to(dialect: Dialect, root: Root) -> Bool {

@@ -20,6 +20,8 @@ pub fn arrival(dialect: Dialect, components: [Text], folder: [Text], from_top: B
     count <= components.size and are_alike(dialect, resolved(components[..count], from_top), folder)
   }
 
+  claim result == first_arrival(dialect, components, folder, from_top)
+
   if folder.is_empty() { return 0 }
 
   // `matched` counts the names that the trail and the folder start with in common. Keeping it saves
@@ -29,6 +31,10 @@ pub fn arrival(dialect: Dialect, components: [Text], folder: [Text], from_top: B
     invariant trail == resolved(components[..at], from_top)
     invariant 0 <= matched < folder.size and matched <= trail.size
     invariant are_alike(dialect, trail[..matched], folder[..matched])
+    invariant trail.size == matched or not are_alike(dialect, [trail[matched]], [folder[matched]])
+    invariant every count in 0..=at {
+      not are_alike(dialect, resolved(components[..count], from_top), folder)
+    }
 
     follow(edit trail, component, from_top)
     matched = min(matched, trail.size)
@@ -61,6 +67,34 @@ pub spec fn resolved(components: [Text], from_top: Bool) -> [Text] {
   if last != ".." { return before + [last] }
   if before.size > 0 and before[before.size - 1] != ".." { return before[..before.size - 1] }
   if from_top { before } else { before + [last] }
+}
+
+// What `arrival` returns, for the proofs.
+pub spec fn first_arrival(
+  dialect: Dialect,
+  components: [Text],
+  folder: [Text],
+  from_top: Bool,
+) -> Int? {
+  claim if result is some(count) {
+    0 <= count <= components.size
+      and are_alike(dialect, resolved(components[..count], from_top), folder)
+  }
+
+  claim every count in 0..(result else components.size + 1) {
+    not are_alike(dialect, resolved(components[..count], from_top), folder)
+  } by {
+    prove range_list(0, components.size + 1)[count] == count
+  }
+
+  range_list(0, components.size + 1)
+    .find_where(count => are_alike(dialect, resolved(components[..count], from_top), folder))
+}
+
+pub proof fn names_stay(components: [Text], from_top: Bool) {
+  require not components.has("..")
+
+  claim resolved(components, from_top) == components and not climbs_out(components)
 }
 
 pub proof fn resolving_keeps_destination(start: [Text], components: [Text], from_top: Bool) {

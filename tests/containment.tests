@@ -44,6 +44,7 @@ test verdict {
   :posix, ".", "/a"                               => :different_root
   :posix, "/data", "/data/..\0/a"                 => :misread("..\0")
   :windows, `C:\Data`, "c:/DATA/Ab"               => :inside("Ab")
+  :windows, `C:\a\b`, `C:\a\B\x`                  => :inside("x")
   :windows, "C:a", `C:a\b`                        => :inside("b")
   :windows, `\\host\docs`, `\\HOST\Docs\a`        => :inside("a")
   :windows, `C:\data`, `C:\data2`                 => :outside
@@ -80,28 +81,50 @@ fn places(start: Str, path: Str) -> List<Text> {
   visited
 }
 
+// This is deep enough that no relative path here reaches the top.
+const deep_folder = "/1/2/3/4/5/6/7"
+
 test "every short path gets the verdict that a walk through a tree gives" {
-  // The current folder is deep enough that no relative path here reaches the top.
-  (root, start) = each(("/", ""), ("./", "/1/2/3/4/5/6/7"))
+  (root, start) = each(("/", ""), ("./", deep_folder))
   for base in samples.texts_of(["a/", "ab/", "../"], 3) {
-    base_walk = places(start, base)
-    folder = base_walk[base_walk.size - 1]
     for path in samples.texts_of(["a/", "ab/", "../"], 5) {
-      walk = places(start, path)
-      end = walk[walk.size - 1]
-
-      // A base's own steps aren't held against a path that starts with them.
-      arrival = if path.starts_with(base) { base_walk.size - 1 } else { walk.find(folder) }
-      expected: Verdict = match arrival {
-        none => :outside
-        some(at) if steps_up_from(folder, walk[at..]) => :escapes
-        some(_) if end == folder => :inside(".")
-        some(_) => :inside(end.strip_prefix("{folder}/") else panic("it didn't leave"))
-      }
-
-      expect (base, path, verdict(:posix, root + base, root + path)) == (base, path, expected)
+      found = verdict(:posix, root + base, root + path)
+      expect (base, path, found) == (base, path, modeled_verdict(:posix, start, base, path))
     }
   }
+}
+
+test "on Windows, every short path gets that verdict too, in any case and under any root" {
+  (base_root, root, start) = each(
+    (`C:\`, "c:/", ""),
+    (`\`, `\`, ""),
+    (`\\host\docs\`, `\\HOST\Docs\`, ""),
+    ("C:", "C:", deep_folder),
+    (`.\`, `.\`, deep_folder),
+  )
+  for base in samples.texts_of(["a/", "A/", "b/", "../"], 3) {
+    for path in samples.texts_of(["a/", "B/", "b/", "../"], 4) {
+      found = verdict(:windows, base_root + base, root + path)
+      expect (base, path, found) == (base, path, modeled_verdict(:windows, start, base, path))
+    }
+  }
+}
+
+// Returns the verdict that the walks give, for a base and a path whose steps each end in a slash.
+fn modeled_verdict(dialect: Dialect, start: Str, base: Str, path: Str) -> Verdict {
+  base_walk = places(start, if dialect is :posix { base } else { base.lower_ascii() })
+  folder = base_walk[base_walk.size - 1]
+  walk = places(start, if dialect is :posix { path } else { path.lower_ascii() })
+
+  // A base's own steps aren't held against a path that starts with them.
+  arrival = if path.starts_with(base) { base_walk.size - 1 } else { walk.find(folder) }
+  at = arrival else return :outside
+  if steps_up_from(folder, walk[at..]) { return :escapes }
+  if walk[at..].last() == folder { return :inside(".") }
+
+  // The names below the base keep the case that they were written in.
+  end = places(start, path)[walk.size - 1]
+  :inside(end[folder.size + 1..].replace("/", if dialect is :posix { "/" } else { `\` }))
 }
 
 fn steps_up_from(folder: Str, walk: [Text]) -> Bool {
