@@ -151,8 +151,17 @@ pub fn PurePath.is_inside(self, base: PurePath) -> Bool {
 // Joins a path that isn't trusted, such as a name in an archive, and fails unless it stays under
 // this one. The result is this path followed by plain names, so use it in place of the original.
 pub fn PurePath.join_inside(self, other: PurePath) -> PurePath fails NotInside {
+  spec goes_on = goes_on_from(@root, other.root)
+  spec converts = other.convert(@dialect) succeeds
+  spec placed = if other.dialect == @dialect and other.root is :current_drive {
+    PurePath { ..other, root: root_after(@root, other.root) }
+  } else {
+    other
+  }
+
   claim if succeeds {
     result.dialect == @dialect
+      and result.is_verbatim == @is_verbatim
       and result.root == @root
       and result.components.starts_with(@components)
       and every name in result.components[@components.size..] {
@@ -160,12 +169,30 @@ pub fn PurePath.join_inside(self, other: PurePath) -> PurePath fails NotInside {
       }
   }
 
-  claim if other.dialect == @dialect and other.root is :relative {
+  // A path in the other dialect has to be relative, with names that both dialects read alike.
+  claim if other.convert(@dialect) fails :component(problem) { fails :component(problem) }
+  claim if other.convert(@dialect) fails :root(_) { fails :different_root }
+
+  // In either dialect, a path that goes on from the base is put where its steps lead.
+  claim if goes_on and converts {
     if climbs_out(other.components) {
       fails :escapes
-    } else if (@components + other.components).all(name => names.flaw_in(@dialect, name) is none) {
+    } else if has_no_flaw(@dialect, @components + other.components) {
       succeeds and result.components == @components + steps.resolved(other.components, false)
+    } else {
+      fails :component(_)
     }
+  }
+
+  // A path that starts somewhere else gets the verdict of `relative_to`.
+  claim if other.dialect == @dialect and not goes_on {
+    if placed.relative_to(self) returns below {
+      succeeds and result.components == @components + below.components
+    }
+  }
+
+  claim if other.dialect == @dialect and not goes_on and placed.relative_to(self) fails reason {
+    fails reason
   }
 
   joined = @join_as_written(other) catch e {
@@ -181,7 +208,24 @@ pub fn PurePath.join_inside(self, other: PurePath) -> PurePath fails NotInside {
 // Moves this path from under one folder to the same place under another, which may be in another
 // dialect. It's the way to convert a path that has a root.
 pub fn PurePath.rebase(self, from: PurePath, to: PurePath) -> PurePath fails NotInside {
-  to.join_inside(@relative_to(from))
+  claim if @relative_to(from) fails reason { fails reason }
+
+  // The names below `from` go below `to` unchanged, unless its dialect would misread one.
+  claim if @relative_to(from) returns below {
+    if has_no_flaw(to.dialect, to.components + below.components) {
+      succeeds and result.components == to.components + below.components
+    } else {
+      fails :component(_)
+    }
+  }
+
+  claim if succeeds {
+    result.dialect == to.dialect and result.root == to.root and result.is_verbatim == to.is_verbatim
+  }
+
+  down = @relative_to(from)
+  proof steps.names_stay(down.components, false)
+  to.join_inside(down)
 }
 
 // Returns how many of this path's components it takes to reach `base`.

@@ -97,6 +97,20 @@ test "join_inside gives the base and then plain names" {
   expect windows(`C:\out`).join_inside(posix("a/b")) == windows(`C:\out\a\b`)
 }
 
+test "join_inside reads a path in the other dialect as it would one of its own" {
+  base = each(posix("/srv"), posix(".."), windows(`C:\out`), windows("."), windows(`\\?\C:\out`))
+  for steps in samples.texts_of(["a/", "B/", "../"], 4) {
+    from_posix = base.join_inside(posix("./" + steps)).text() catch e { "{e}" }
+    from_windows = base.join_inside(windows("./" + steps)).text() catch e { "{e}" }
+    expect (steps, from_posix) == (steps, from_windows)
+  }
+
+  expect posix("/srv").join_inside(windows(`a\..\b\c`)) == posix("/srv/b/c")
+  expect posix("/srv").join_inside(windows(`a\..\..\srv`)) fails :escapes
+  expect posix("/srv").join_inside(windows(`\srv\a`)) fails :different_root
+  expect posix("/srv").join_inside(windows(`a\nul`)) fails :component(_)
+}
+
 test "join_inside refuses the usual attacks" {
   out = windows(`C:\out`)
   expect out.join_inside(windows(each(`..\out2`, "a/../../b", "C:.."))) fails :escapes
