@@ -42,6 +42,13 @@ PurePath is Equal
 
 // Reads a path. It drops "." steps and repeated or trailing separators, and keeps parent steps.
 pub fn parse(dialect: Dialect, text: Str) -> PurePath fails ParseError {
+  claim if succeeds { result.dialect == dialect }
+  claim if dialect is :posix and text != "" {
+    succeeds
+      and result.root == (if text.starts_with("/") { Root.slash } else { :relative })
+      and result.components == components_in(:posix, text)
+  }
+
   if dialect is :windows and verbatim.to_plain(text) is some(plain) {
     return PurePath { ..parse_plain(dialect, plain), is_verbatim: true }
   }

@@ -65,6 +65,9 @@ test "paths in different dialects aren't compared" {
   expect posix("a/b").relative_to(windows("a")) fails :different_dialect
 }
 
+expect "{NotInside.outside}" == "the path is outside the base"
+expect "{NotInside.different_dialect}" == "the path and the base are in different dialects"
+
 expect posix("/data/a").is_inside(posix("/data"))
 expect not posix("/data2").is_inside(posix("/data"))
 expect not posix("/data/..").is_inside(posix("/data"))

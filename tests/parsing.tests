@@ -1,4 +1,5 @@
 import purepath { Dialect, Root, Share, parse }
+import ./samples
 
 fn parts(dialect: Dialect, text: Str) -> (Root, List<Text>) {
   path = parse(dialect, text)
@@ -63,4 +64,55 @@ test "a server or a share can't be a step, or have a forbidden character" {
 test "a device path is refused" {
   text = each(`\\.\pipe\x`, `\\.\C:\..\D:\a`, "//./COM1", "//?/C:/a", `\??\C:\a`, `\\.`)
   expect parse(:windows, text) fails :device_path
+}
+
+test "each letter names a drive, in either case, and nothing else does" {
+  drives = List.filled_by(256, code => "{Char(u8(code))}:").filter_map(text => {
+    if samples.windows(text).root is :drive_relative(letter) { "{letter}" } else { none }
+  })
+
+  expect drives.join("") == "ABCDEFGHIJKLMNOPQRSTUVWXYZ".repeat(2)
+}
+
+// A model that splits the whole text first, and reads the root from the pieces. It returns none for
+// a text that's refused.
+fn modeled_parts(text: Str) -> (Root, List<Text>)? {
+  if text == "" or text.starts_with(`\??\`) { return none }
+  pieces: List<Text> = text.replace("/", `\`).split('\\').map(piece => "{piece}")
+  (root, rest): (Root, List<Text>) = match pieces {
+    ["", "", server, name, ..] if is_share_name(server) and is_share_name(name) =>
+      (share(server, name), pieces[4..])
+    ["", "", _, ..] => return none
+    ["", ..] => (:current_drive, pieces)
+    ["c:", _, ..] => (:drive('C'), pieces[1..])
+    [first, ..] if first.starts_with("c:") => (:drive_relative('C'), ["{first[2..]}"] + pieces[1..])
+    else => (:relative, pieces)
+  }
+
+  (root, rest.filter(piece => piece is not "" | "."))
+}
+
+// Of the characters that are tried here, only "c" makes a name, and only ":" and "?" are forbidden.
+fn is_share_name(name: Str) -> Bool { name.has('c') and not name.has(':') and not name.has('?') }
+
+test "every short Windows text is read as the model reads it" {
+  start = each("", `\\`, `/\c`, "//c/", `\?`)
+  for rest in samples.texts_of([`\`, "/", ".", "c", ":", "?", " "], 5) {
+    text = start + rest
+    if text.starts_with(`\\?\`) { continue }  // verbatim.tests has these.
+    found: (Root, List<Text>)? = parts(:windows, text) catch _ { none }
+    expect (text, found) == (text, modeled_parts(text))
+  }
+}
+
+fn refusal(text: Str) -> Text {
+  parse(:windows, text).text() catch e { "{e}" }
+}
+
+test refusal {
+  ""           => "the path is empty"
+  `\\host`     => "a network path needs both a server and a share"
+  `\\host\..`  => `".." can't be the name of a server or a share`
+  `\\.\pipe\x` => "the path names a device, and not a drive or a share"
+  `\\?\C:\..`  => `a verbatim path can't have the component ".."`
 }
