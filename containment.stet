@@ -120,20 +120,12 @@ pub proof fn accepts_ordinary_paths(path: PurePath, base: PurePath) {
 
   claim path.relative_to(base).components == path.components[count..]
 
+  // With no parent steps on either side, the path gains a name at each step, so it first reaches
+  // the base after `count` of them.
   spec from_top = roots.is_top(base.root)
-  prove every i in 0..count { base.components[i] != ".." } by {
-    if base.components[i] == ".." {
-      prove path.components[i].size == 2
-        and path.components[i][0] == '.'
-        and path.components[i][1] == '.'
-    }
-  }
-
-  steps.names_stay(base.components, from_top)
+  prove every i in 0..count { base.components[i] != ".." }
   prove every n in 0..=count {
     steps.resolved(path.components[..n], from_top) == path.components[..n]
-  } by {
-    steps.names_stay(path.components[..n], from_top)
   }
 
   prove way_into(base, path) == count

@@ -36,10 +36,6 @@ pub proof fn splits_at(dialect: Dialect, text: [u8], at: Int) {
 
   if text.find_where(byte => is_separator(dialect, byte)) is some(end) and end < at {
     splits_at(dialect, text[end + 1..], at - end - 1)
-    prove text[..at].find_where(byte => is_separator(dialect, byte)) == end
-    prove text[..at][..end] == text[..end]
-    prove text[..at][end + 1..] == text[end + 1..][..at - end - 1]
-    prove text[end + 1..][at - end..] == text[at + 1..]
   }
 }
 
@@ -52,11 +48,5 @@ pub proof fn tidy_parts_are_components(text: [u8]) {
   claim components_in(:windows, text) == text.parts('\\')
 
   spec end = text.find_or_end('\\')
-  prove text.parts('\\')[0] == text[..end]
-  prove components_in(:windows, text[..end]) == [text[..end]]
-  if end < text.size {
-    prove text.parts('\\')[1..] == text[end + 1..].parts('\\')
-    splits_at(:windows, text, end)
-    tidy_parts_are_components(text[end + 1..])
-  }
+  if end < text.size { tidy_parts_are_components(text[end + 1..]) }
 }

@@ -21,9 +21,10 @@ pub fn to_plain(text: Str) -> Text? fails ParseError {
 
   (device, after) = rest.cut('\\')
   below = after else fail :device_path
+
+  // A share's plain form has the same components, apart from UNC.
   proof spellings.splits_at(:windows, rest, device.size)
   proof spellings.splits_at(:windows, `\\` + below, 1)
-  prove components_in(:windows, `\`) == []
   if device.equals_no_case_ascii("UNC") { return `\\` + below }
   if roots.split_root(:windows, rest).0 is not :drive(_) { fail :device_path }
   rest

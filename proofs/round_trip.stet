@@ -28,6 +28,8 @@ proof fn after_root_reads_back(path: PurePath) {
 
   spec separator = spellings.usual_separator(path.dialect)
   joined_reads_back(path.dialect, path.components, separator)
+
+  // The .\ that keeps a first name out of the root adds no component.
   spellings.splits_at(:windows, `.\`.bytes + path.components.join([separator]), 1)
 }
 
