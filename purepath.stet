@@ -87,7 +87,12 @@ fn split_components(dialect: Dialect, text: Str) -> List<Text> {
 
 // Whether the path leads to the same place whatever the current drive and folder are. On Windows,
 // neither \a nor C:a does.
-pub fn PurePath.is_absolute(self) -> Bool { @root.is_absolute() }
+pub fn PurePath.is_absolute(self) -> Bool {
+  claim result == (@root is not :relative | :drive_relative(_) | :current_drive)
+  claim if @is_verbatim { result }
+
+  @root.is_absolute()
+}
 
 PurePath is Shown {
   // Writes the path in its own dialect, so that it reads back as the same path.
