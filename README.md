@@ -66,26 +66,55 @@ don't take `false` as proof that it's somewhere else. Paths are converted one at
 
 ## What's proved
 
-These are about a path's root and components, in a tree with no links.
+Where a path leads is worked out in a tree with no links. Windows names are compared without regard
+to ASCII case.
 
+**Text**
+- Every path's text parses back to that same path, so no name turns into a root. That carries the
+  rest of this list over to the text, for a reader that agrees with `parse`.
+- POSIX text that isn't empty always parses. It's absolute if it starts with a slash, and its
+  components are what's between the slashes, apart from what's empty or `.`.
+- A path's root belongs to its dialect, and `is_absolute` follows the table above. A verbatim path
+  is always absolute, and never has `..`.
+- A name has a flaw exactly when it has a separator or a forbidden character, or on Windows is
+  reserved or ends with a dot or a space. `..` has none. `problems` lists all such components in
+  order, each with a flaw that it really has.
+
+**Containment**
 - If `relative_to` or `is_inside` accepts a path, it has the base's root, and ends in the base's
-  folder or below it by whole components, whatever the current folder is. Windows names are compared
-  without regard to ASCII case.
-- A path that's written as the base and then more is reported as escaping if the rest ever climbs
-  above the base. Otherwise it's accepted, unless a component has a flaw.
+  folder or below it by whole components, whatever the current folder is.
+- A path with the base's dialect and root is outside if its steps never reach the base, and escapes
+  if they then climb above it. Otherwise it's accepted, unless a component has a flaw. The parent
+  steps of the base itself aren't held against a path that starts with exactly its components.
+- A path with the base's dialect, root and names, and no `..` or flaw, is never refused.
 - `join_inside` only returns the base followed by names that have no flaw and aren't `..`.
+- It puts a relative path, in either dialect, where its steps lead from the base. It refuses one
+  just when that doesn't convert or climbs out, or when it or the base has a flaw. `C:b` under a
+  base on drive C is treated the same way. Any other path is refused if it's in the other dialect,
+  and otherwise gets the verdict of `relative_to`, with `\b` on the base's drive or share.
+- `rebase` puts the names below `from` below `to`, unchanged. It fails just when `relative_to` does,
+  or when one of those names or of `to`'s has a flaw in `to`'s dialect.
+
+**Joining, converting and simplifying**
+- `join` fails just when converting the second path does. It follows NOTES.md's rules for `C:b` and
+  `\b`, and keeps every step, except that it simplifies a join onto a verbatim path.
 - A conversion keeps the root and every component, and no component has a separator of the target.
   Between two dialects, it succeeds exactly when the path is relative and no component has a flaw in
   either. If one has, the failure names such a component.
 - A simplified path leads to the same place, and has `..` only at the start, and not after a root
   that's the top of a tree.
-- No call panics, on any text.
+
+No call panics, on any text.
 
 ## What's only tested
 
-- Reading text into a root and components, and that a printed path reads back the same.
-- Which names and characters count as flaws, and the list that `problems` gives.
-- `join` and `rebase`, and the verdict on a path that isn't written starting with the base's own
-  components. Those verdicts are compared with a model, for all short paths.
+- How Windows text is read when it isn't spelled as `text()` would print it, as in `c:/a//b`, and
+  which texts are refused and why. Short texts are compared with a model, apart from verbatim ones,
+  which have examples.
+- Which flaw is reported for a name that has several, which component a failure names if several
+  have flaws, and the wording of the errors.
+- That the example above is right, and that the package needs no permissions. test/readme.sh runs
+  the example in a new project that grants none.
 
-The Windows rules follow its documented behavior, and haven't been run against Windows itself.
+The Windows rules follow its documented behavior. Neither the proofs nor the models have been
+compared with Windows itself.
