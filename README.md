@@ -104,7 +104,8 @@ to ASCII case.
 - A simplified path leads to the same place, and has `..` only at the start, and not after a root
   that's the top of a tree.
 
-No call panics, on any text.
+No call panics, on any text. The compiler also checks, by a limit in package.stet, that none uses a
+disk, a clock or anything else on the machine.
 
 ## What's only tested
 
@@ -113,8 +114,7 @@ No call panics, on any text.
   which have examples.
 - Which flaw is reported for a name that has several, which component a failure names if several
   have flaws, and the wording of the errors.
-- That the example above is right, and that the package needs no permissions. test/readme.sh runs
-  the example in a new project that grants none.
+- The example above, which test/readme.sh runs in a new project.
 
 The Windows rules follow its documented behavior. Neither the proofs nor the models have been
 compared with Windows itself.

@@ -8,7 +8,7 @@ project=$(mktemp -d)
 trap 'rm -rf "$project"' EXIT
 cd "$project"
 
-cp "$package/package.stet" .
+grep '^stet ' "$package/package.stet" > package.stet
 stet add "$package" you/purepath
 
 awk '/^```/ { is_example = ($0 == "```stet"); next } is_example' "$package/README.md" > tour.stet
