@@ -61,6 +61,17 @@ test verdict {
   :windows, ".", `1:\a`                           => :misread("1:")
 }
 
+test "a flaw in the base counts, even if a parent step cancels it" {
+  // A system call stops at the zero byte, so to it this base is /safe, and not /.
+  base = posix("/safe\0/..")
+  secret = posix("/etc/passwd")
+  expect not secret.is_inside(base)
+  expect secret.relative_to(base) fails :component(problem) and problem.component == "safe\0"
+  expect secret.rebase(base, posix("/public")) fails :component(_)
+  expect base.join_inside(secret) fails :component(_)
+  expect windows(`C:\out\.. \..`).join_inside(windows(`C:\out\a`)) fails :component(_)
+}
+
 test "paths in different dialects aren't compared" {
   expect posix("a/b").relative_to(windows("a")) fails :different_dialect
 }
