@@ -31,6 +31,10 @@ pub fn PurePath.relative_to(self, base: PurePath) -> PurePath fails NotInside {
     every name in result.components { names.flaw_in(@dialect, name) is none }
   }
 
+  // `destination` takes each name as it's written, so it only says where a system would go if
+  // neither path has a name that the system would misread.
+  claim if succeeds { has_no_flaw(@dialect, base.components + @components) }
+
   // Whatever the current folder is, the path ends up in the base's folder and then these names.
   claim if succeeds {
     every start: [Text] {
@@ -156,9 +160,8 @@ pub fn PurePath.join_inside(self, other: PurePath) -> PurePath fails NotInside {
       and result.is_verbatim == @is_verbatim
       and result.root == @root
       and result.components.starts_with(@components)
-      and every name in result.components[@components.size..] {
-        name != ".." and names.flaw_in(@dialect, name) is none
-      }
+      and not result.components[@components.size..].has("..")
+      and has_no_flaw(@dialect, result.components)
   }
 
   // A path in the other dialect has to be relative, with names that both dialects read alike.
