@@ -24,7 +24,7 @@
 ## Other rules
 - POSIX reads `//a` as `/a`, as Linux and macOS do.
 - Parsing accepts a component with a flaw. Converting it fails, and so does a check that the path is
-  inside a folder, even if the flaw is in the base's part or a parent step cancels it.
+  inside a folder, even if only the base has the flaw, or a parent step cancels it.
 - A zero byte is forbidden in both dialects. Windows also forbids the other bytes below 32, and
   `< > : " | ? *`, so a stream such as `a.txt:zone` counts as a flaw.
 - The reserved names are CON, PRN, AUX, NUL, CONIN$, CONOUT$, and COM or LPT with 1 to 9, ¹, ² or ³.

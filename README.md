@@ -84,10 +84,10 @@ to ASCII case.
 - If `relative_to` or `is_inside` accepts a path, it has the base's root, and ends in the base's
   folder or below it by whole components, whatever the current folder is.
 - A path with the base's dialect and root is outside if its steps never reach the base, and escapes
-  if they then climb above it. Otherwise it's accepted, unless a component has a flaw. The parent
+  if they then climb above it. Otherwise it's accepted, unless it or the base has a flaw. The parent
   steps of the base itself aren't held against a path that starts with exactly its components.
 - A path with the base's dialect, root and names, and no `..` or flaw, is never refused.
-- `join_inside` only returns the base followed by names that have no flaw and aren't `..`.
+- `join_inside` only returns the base followed by names that aren't `..`, with no flaw in either.
 - It puts a relative path, in either dialect, where its steps lead from the base. It refuses one
   just when that doesn't convert or climbs out, or when it or the base has a flaw. `C:b` under a
   base on drive C is treated the same way. Any other path is refused if it's in the other dialect,

@@ -67,11 +67,11 @@ pub fn PurePath.relative_to(self, base: PurePath) -> PurePath fails NotInside {
   } else if way_into(base, self) is some(count) {
     if climbs_out(@components[count..]) {
       fails :escapes
-    } else if has_no_flaw(@dialect, @components) {
+    } else if has_no_flaw(@dialect, base.components + @components) {
       succeeds and result.components == steps.resolved(@components[count..], false)
     } else {
       fails :component(problem)
-        and @components.has(problem.component)
+        and (base.components + @components).has(problem.component)
         and problem.dialect == @dialect
         and names.flaw_in(@dialect, problem.component) == problem.flaw
     }
@@ -89,7 +89,9 @@ pub fn PurePath.relative_to(self, base: PurePath) -> PurePath fails NotInside {
   if below.first() is some("..") { fail :escapes }
 
   // C:\a\NUL is a device, and a zero byte or a trailing space can disguise a parent step.
-  if @first_problem(@dialect) is some(problem) { fail :component(problem) }
+  if (@first_problem(@dialect) else base.first_problem(@dialect)) is some(problem) {
+    fail :component(problem)
+  }
 
   prove every start: [Text] {
     if can_start_in(@root, start) {
@@ -134,6 +136,11 @@ pub proof fn accepts_ordinary_paths(path: PurePath, base: PurePath) {
 
   prove way_into(base, path) == count
   steps.names_stay(path.components[count..], false)
+
+  // The base has no flaw, since the path has each of its names.
+  prove every i in 0..count { names.flaw_in(path.dialect, base.components[i]) is none } by {
+    names.flaws_ignore_case(path.dialect, path.components[i], base.components[i])
+  }
 }
 
 // Whether this path is `base`, or stays under it.

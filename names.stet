@@ -116,3 +116,19 @@ spec fn is_reserved(name: [u8]) -> Bool {
     or stem is "lpt1" | "lpt2" | "lpt3" | "lpt4" | "lpt5" | "lpt6" | "lpt7" | "lpt8" | "lpt9"
     or stem is "com¹" | "com²" | "com³" | "lpt¹" | "lpt²" | "lpt³"
 }
+
+// Two spellings of one name have a flaw together, or not at all.
+pub proof fn flaws_ignore_case(dialect: Dialect, a: Str, b: Str) {
+  require are_same(dialect, a, b)
+
+  claim (flaw_in(dialect, a) is none) == (flaw_in(dialect, b) is none)
+
+  prove every i in 0..a.size { a[i].lower_ascii() == b[i].lower_ascii() }
+
+  spec head_a = a.bytes.cut('.').0
+  spec head_b = b.bytes.cut('.').0
+  prove head_a.size == head_b.size
+  prove head_a.trim_end_chars(" ").size == head_b.trim_end_chars(" ").size
+  prove head_a.trim_end_chars(" ").lower_ascii() == head_b.trim_end_chars(" ").lower_ascii()
+  prove is_reserved(a) == is_reserved(b)
+}
