@@ -72,6 +72,12 @@ test "a flaw in the base counts, even if a parent step cancels it" {
   expect windows(`C:\out\.. \..`).join_inside(windows(`C:\out\a`)) fails :component(_)
 }
 
+test "on Windows, a base's own parent steps aren't an escape in any case" {
+  base = windows(`C:\App\..\App`)
+  expect windows(each(`C:\App\..\App\x`, `c:\app\..\app\x`)).relative_to(base) == windows("x")
+  expect windows(`c:\app\..\app\..\app\x`).relative_to(base) fails :escapes
+}
+
 test "paths in different dialects aren't compared" {
   expect posix("a/b").relative_to(windows("a")) fails :different_dialect
 }
