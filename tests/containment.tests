@@ -130,6 +130,26 @@ test "on Windows, every short path gets that verdict too, in any case and under 
   }
 }
 
+// Returns what each of the containment calls says on Windows, in lower case.
+fn answers(base_text: Str, path_text: Str) -> List<Text> {
+  (base, path) = (windows(base_text), windows(path_text))
+  below = path.relative_to(base).text() catch e { "{e}" }
+  joined = base.join_inside(path).text() catch e { "{e}" }
+  moved = path.rebase(base, posix("/to")).text() catch e { "{e}" }
+  [below, joined, moved].map(answer => answer.lower_ascii())
+}
+
+// This needs no model, so it can't share a mistake with one.
+test "on Windows, the case of a name never changes an answer" {
+  root = each(`C:\`, `\\Host\Docs\`, `.\`)
+  for base in samples.texts_of(["a/", "A/", "B/", "../"], 3) {
+    for path in samples.texts_of(["a/", "B/", "Nul/", "../"], 4) {
+      in_lower_case = answers((root + base).lower_ascii(), (root + path).lower_ascii())
+      expect (base, path, answers(root + base, root + path)) == (base, path, in_lower_case)
+    }
+  }
+}
+
 // Returns the verdict that the walks give, for a base and a path whose steps each end in a slash.
 fn modeled_verdict(dialect: Dialect, start: Str, base: Str, path: Str) -> Verdict {
   base_walk = places(start, if dialect is :posix { base } else { base.lower_ascii() })
