@@ -38,7 +38,8 @@
 - A relative path is never inside an absolute base. `join_inside` is the call that starts it there.
 - A path isn't inside a base that only the current folder's name would connect it with, so `a` is
   outside `..`.
-- The base's own parent steps aren't an escape, if the path starts with exactly the base's components.
+- The base's own parent steps aren't an escape, if the path starts with the base's components, in
+  any case on Windows.
 - A verbatim path (`\\?\`) keeps its prefix, which `is_verbatim` shows and containment ignores. It
   can't have an empty component, `.`, `..` or a slash, so a join onto it is simplified. Its names
   have the same flaws as in the plain form, since most programs couldn't open them.

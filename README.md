@@ -85,7 +85,7 @@ to ASCII case.
   folder or below it by whole components, whatever the current folder is.
 - A path with the base's dialect and root is outside if its steps never reach the base, and escapes
   if they then climb above it. Otherwise it's accepted, unless it or the base has a flaw. The parent
-  steps of the base itself aren't held against a path that starts with exactly its components.
+  steps of the base itself aren't held against a path that starts with its components.
 - A path with the base's dialect, root and names, and no `..` or flaw, is never refused.
 - `join_inside` only returns the base followed by names that aren't `..`, with no flaw in either.
 - It puts a relative path, in either dialect, where its steps lead from the base. It refuses one

@@ -248,13 +248,25 @@ fn PurePath.arrival_at(self, base: PurePath) -> Size? {
   }
 
   // The parent steps that a base is written with, as in /a/../a, aren't an escape from it.
-  if @components.starts_with(base.components) { return base.components.size }
+  if steps.starts_with(@dialect, @components, base.components) {
+    proof steps.alike_walks_resolve_alike(
+      @dialect,
+      @components[..base.components.size],
+      base.components,
+      from_top,
+    )
+    return base.components.size
+  }
+
   steps.arrival(@dialect, @components, base.simplify().components, roots.is_top(@root))
 }
 
 // How many of a path's components lead to the base: its own, or else the fewest that reach it.
 spec fn way_into(base: PurePath, path: PurePath) -> Int? {
-  if path.components.starts_with(base.components) { return base.components.size }
+  if walks.starts_alike(base.dialect, path.components, base.components) {
+    return base.components.size
+  }
+
   from_top = roots.is_top(base.root)
   steps.first_arrival(
     base.dialect,

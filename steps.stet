@@ -13,6 +13,14 @@ pub fn resolve(components: [Text], from_top: Bool) -> List<Text> {
   trail
 }
 
+// Whether the first components are those of `prefix`, as the dialect compares names.
+pub fn starts_with(dialect: Dialect, components: [Text], prefix: [Text]) -> Bool {
+  claim result == walks.starts_alike(dialect, components, prefix)
+
+  prefix.size <= components.size
+    and every i in 0..prefix.size { names.are_same(dialect, components[i], prefix[i]) }
+}
+
 // Returns how many of the components it takes to first reach a folder, or none if they never do.
 // The folder has to be resolved already.
 pub fn arrival(dialect: Dialect, components: [Text], folder: [Text], from_top: Bool) -> Size? {
@@ -101,6 +109,12 @@ pub proof fn resolving_keeps_destination(start: [Text], components: [Text], from
   require if from_top { start.size == 0 }
 
   claim destination(start, resolved(components, from_top)) == destination(start, components)
+}
+
+pub proof fn alike_walks_resolve_alike(dialect: Dialect, a: [Text], b: [Text], from_top: Bool) {
+  require are_alike(dialect, a, b)
+
+  claim are_alike(dialect, resolved(a, from_top), resolved(b, from_top))
 }
 
 // A walk that's ever above its start resolves to one that begins with a parent step.

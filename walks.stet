@@ -34,6 +34,10 @@ pub spec fn are_alike(dialect: Dialect, a: [Text], b: [Text]) -> Bool {
   }
 }
 
+pub spec fn starts_alike(dialect: Dialect, components: [Text], prefix: [Text]) -> Bool {
+  prefix.size <= components.size and are_alike(dialect, components[..prefix.size], prefix)
+}
+
 pub proof fn walks_add_up(start: [Text], first: [Text], second: [Text]) {
   claim destination(start, first + second) == destination(destination(start, first), second)
 }

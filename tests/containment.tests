@@ -152,12 +152,13 @@ test "on Windows, the case of a name never changes an answer" {
 
 // Returns the verdict that the walks give, for a base and a path whose steps each end in a slash.
 fn modeled_verdict(dialect: Dialect, start: Str, base: Str, path: Str) -> Verdict {
-  base_walk = places(start, if dialect is :posix { base } else { base.lower_ascii() })
+  base_walk = places(start, as_compared(dialect, base))
   folder = base_walk[base_walk.size - 1]
-  walk = places(start, if dialect is :posix { path } else { path.lower_ascii() })
+  walk = places(start, as_compared(dialect, path))
 
   // A base's own steps aren't held against a path that starts with them.
-  arrival = if path.starts_with(base) { base_walk.size - 1 } else { walk.find(folder) }
+  starts_with_base = as_compared(dialect, path).starts_with(as_compared(dialect, base))
+  arrival = if starts_with_base { base_walk.size - 1 } else { walk.find(folder) }
   at = arrival else return :outside
   if steps_up_from(folder, walk[at..]) { return :escapes }
   if walk[at..].last() == folder { return :inside(".") }
@@ -165,6 +166,10 @@ fn modeled_verdict(dialect: Dialect, start: Str, base: Str, path: Str) -> Verdic
   // The names below the base keep the case that they were written in.
   end = places(start, path)[walk.size - 1]
   :inside(end[folder.size + 1..].replace("/", if dialect is :posix { "/" } else { `\` }))
+}
+
+fn as_compared(dialect: Dialect, path: Str) -> Text {
+  if dialect is :posix { path } else { path.lower_ascii() }
 }
 
 fn steps_up_from(folder: Str, walk: [Text]) -> Bool {
