@@ -182,3 +182,9 @@ test "a long path that keeps coming close to a long base is still quick to check
   path = posix(deep + "/c/..".repeat(100_000) + "/b/x")
   expect path.relative_to(posix(deep + "/b")) == posix("x")
 }
+
+test "a long name that nearly matches the base's is still quick to check" {
+  long = "a".repeat(4_000_000)
+  path = windows(long + "c" + "/x/..".repeat(500_000))
+  expect path.relative_to(windows(long + "b")) fails :outside
+}
