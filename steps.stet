@@ -49,9 +49,13 @@ pub fn arrival(dialect: Dialect, components: [Text], folder: [Text], from_top: B
       not are_alike(dialect, resolved(components[..count], from_top), folder)
     }
 
+    // A name is compared as it's entered, and not again when a parent step comes back to it.
+    was_on_the_way = trail.size == matched
     follow(edit trail, component, from_top)
     matched = min(matched, trail.size)
-    if trail.size == matched + 1 and names.are_same(dialect, trail[matched], folder[matched]) {
+    if was_on_the_way
+        and trail.size > matched
+        and names.are_same(dialect, component, folder[matched]) {
       matched += 1
     }
 
