@@ -94,13 +94,14 @@ to ASCII case.
   and otherwise gets the verdict of `relative_to`, with `\b` on the base's drive or share.
 - `rebase` puts the names below `from` below `to`, unchanged. It fails just when `relative_to` does,
   or when one of those names or of `to`'s has a flaw in `to`'s dialect.
+- When one of these calls fails for a flaw, it names a component that really has that flaw.
 
 **Joining, converting and simplifying**
 - `join` fails just when converting the second path does. It follows NOTES.md's rules for `C:b` and
   `\b`, and keeps every step, except that it simplifies a join onto a verbatim path.
 - A conversion keeps the root and every component, and no component has a separator of the target.
   Between two dialects, it succeeds exactly when the path is relative and no component has a flaw in
-  either. If one has, the failure names such a component.
+  either. If one has, the failure names such a component, and otherwise it names the root.
 - A simplified path leads to the same place, and has `..` only at the start, and not after a root
   that's the top of a tree.
 

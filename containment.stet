@@ -70,10 +70,7 @@ pub fn PurePath.relative_to(self, base: PurePath) -> PurePath fails NotInside {
     } else if has_no_flaw(@dialect, base.components + @components) {
       succeeds and result.components == steps.resolved(@components[count..], false)
     } else {
-      fails :component(problem)
-        and (base.components + @components).has(problem.component)
-        and problem.dialect == @dialect
-        and names.flaw_in(@dialect, problem.component) == problem.flaw
+      fails :component(problem) and is_problem_in(@dialect, base.components + @components, problem)
     }
   } else {
     fails :outside
@@ -182,7 +179,7 @@ pub fn PurePath.join_inside(self, other: PurePath) -> PurePath fails NotInside {
     } else if has_no_flaw(@dialect, @components + other.components) {
       succeeds and result.components == @components + steps.resolved(other.components, false)
     } else {
-      fails :component(_)
+      fails :component(problem) and is_problem_in(@dialect, @components + other.components, problem)
     }
   }
 
@@ -217,7 +214,8 @@ pub fn PurePath.rebase(self, from: PurePath, to: PurePath) -> PurePath fails Not
     if has_no_flaw(to.dialect, to.components + below.components) {
       succeeds and result.components == to.components + below.components
     } else {
-      fails :component(_)
+      fails :component(problem)
+        and is_problem_in(to.dialect, to.components + below.components, problem)
     }
   }
 
@@ -278,4 +276,11 @@ spec fn way_into(base: PurePath, path: PurePath) -> Int? {
 
 spec fn has_no_flaw(dialect: Dialect, components: [Text]) -> Bool {
   every component in components { names.flaw_in(dialect, component) is none }
+}
+
+// Whether the problem names one of the components, and a flaw that it has in the dialect.
+spec fn is_problem_in(dialect: Dialect, components: [Text], problem: Problem) -> Bool {
+  components.has(problem.component)
+    and problem.dialect == dialect
+    and names.flaw_in(dialect, problem.component) == problem.flaw
 }

@@ -56,6 +56,9 @@ pub fn PurePath.convert(self, target: Dialect) -> PurePath fails ConvertError {
       and names.flaw_in(problem.dialect, problem.component) == problem.flaw
   }
 
+  // Otherwise it names the root.
+  claim if fails and @components.all(is_portable) { fails :root(root) and root == @root }
+
   if target == @dialect { return self }
 
   // The path's own dialect counts too. Windows reads "a." as "a", and POSIX wouldn't.
