@@ -8,6 +8,22 @@
   the base, though it comes back. So is `/../x` from the base `/`.
 - **Which letters match across case on Windows?** Only A to Z. The rest depend on a table that each
   volume keeps, so `C:\É\x` is reported as outside `C:\é`.
+- **Should `1:\a` be refused?** Only a letter names a drive here, so it's a relative path whose first
+  name has a flaw, and it prints as `.\1:\a`. Windows would take `1:` for a drive. It can't be
+  converted or be inside a folder, but `1:\..\a` simplifies to `a`, which can.
+- **Should `simplify` and `join` refuse a flaw?** They take each name as it's written. So a parent
+  step cancels a name with a zero byte, where a system call would stop, and `b.` joined onto a
+  verbatim path keeps the dot that Windows would otherwise drop. `join_inside` refuses both.
+- **Is `a` under `..`?** It's reported as outside, since the way down to it needs the current
+  folder's name. `is_inside` could say yes, but would then disagree with `relative_to`.
+- **Should joining `C:b` onto a base with no drive fail?** Onto `\a` or `a`, it gives `C:b`, as
+  Python does. That loses the base if the current drive is C.
+- **Should a name such as `GIT~1`, or a very long one, convert to Windows?** Both do. Some volumes
+  would read the first as the short name of `.git`, and refuse the second.
+- **Should a server's or a share's name be refused if it ends with a dot or a space?** It's accepted,
+  since a host's name can end with a dot, and taken to be the same in the plain and verbatim forms.
+- **Should an error's text escape control characters?** It quotes the component as it is, so a
+  caller that prints it to a terminal passes them on.
 
 ## Rules that must always hold
 1. A path that's said to be under a folder really is, by whole components: `/data2` is never inside
@@ -16,8 +32,8 @@
    the folder is never refused.
 3. A converted path has the same components as before. If the target would split one or read it
    differently, the conversion fails and names it.
-4. Simplifying a path never changes where it leads, links aside, and never loses a parent step that
-   climbs above its start.
+4. Simplifying a path never changes where it leads, links and flaws aside, and never loses a parent
+   step that climbs above its start.
 5. A path that's printed reads back as the same path, so no name ever turns into a root.
 6. The answers depend on the text alone, and never on a disk or on the machine.
 

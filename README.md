@@ -61,13 +61,15 @@ rules.
 
 **Text can't show what's on a disk.** A symbolic link under the base can still lead out of it, and
 a link or a short name such as `PROGRA~1` can lead into it. So use `is_inside` to allow a path, and
-don't take `false` as proof that it's somewhere else. Paths are converted one at a time, so `a` and
-`A` both convert, though Windows would keep them in one file.
+don't take `false` as proof that it's somewhere else. Windows names are matched in any ASCII case, so
+in a folder that tells cases apart, as under `\\wsl$`, `DATA\x` still counts as inside `data`. What
+`join_inside` returns is spelled as the base is, so it's safe from that. Paths are converted one at
+a time, so `a` and `A` both convert, though Windows would keep them in one file.
 
 ## What's proved
 
-Where a path leads is worked out in a tree with no links. Windows names are compared without regard
-to ASCII case.
+Where a path leads is worked out in a tree with no links, and each name is taken as it's written,
+even if it has a flaw. Windows names are compared without regard to ASCII case.
 
 **Text**
 - Every path's text parses back to that same path, so no name turns into a root. That carries the
@@ -82,7 +84,7 @@ to ASCII case.
 
 **Containment**
 - If `relative_to` or `is_inside` accepts a path, it has the base's root, and ends in the base's
-  folder or below it by whole components, whatever the current folder is.
+  folder or below it by whole components, whatever the current folder is. Neither has a flaw.
 - A path with the base's dialect and root is outside if its steps never reach the base, and escapes
   if they then climb above it. Otherwise it's accepted, unless it or the base has a flaw. The parent
   steps of the base itself aren't held against a path that starts with its components.
@@ -95,6 +97,7 @@ to ASCII case.
 - `rebase` puts the names below `from` below `to`, unchanged. It fails just when `relative_to` does,
   or when one of those names or of `to`'s has a flaw in `to`'s dialect.
 - When one of these calls fails for a flaw, it names a component that really has that flaw.
+- The search for where a path reaches the base takes work in proportion to the path's size.
 
 **Joining, converting and simplifying**
 - `join` fails just when converting the second path does. It follows NOTES.md's rules for `C:b` and
@@ -115,6 +118,7 @@ disk, a clock or anything else on the machine.
   which have examples.
 - Which flaw is reported for a name that has several, which component a failure names if several
   have flaws, and the wording of the errors.
+- The speed of a whole containment check, on two very long paths.
 - The example above, which test/readme.sh runs in a new project.
 
 The Windows rules follow its documented behavior. Neither the proofs nor the models have been
