@@ -123,6 +123,7 @@ pub proof fn flaws_ignore_case(dialect: Dialect, a: Str, b: Str) {
 
   claim (flaw_in(dialect, a) is none) == (flaw_in(dialect, b) is none)
 
+  // Case doesn't move a dot or a space, so the two have the same stem.
   prove every i in 0..a.size { a[i].lower_ascii() == b[i].lower_ascii() }
 
   spec head_a = a.bytes.cut('.').0
@@ -130,5 +131,4 @@ pub proof fn flaws_ignore_case(dialect: Dialect, a: Str, b: Str) {
   prove head_a.size == head_b.size
   prove head_a.trim_end_chars(" ").size == head_b.trim_end_chars(" ").size
   prove head_a.trim_end_chars(" ").lower_ascii() == head_b.trim_end_chars(" ").lower_ascii()
-  prove is_reserved(a) == is_reserved(b)
 }
