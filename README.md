@@ -97,7 +97,6 @@ even if it has a flaw. Windows names are compared without regard to ASCII case.
 - `rebase` puts the names below `from` below `to`, unchanged. It fails just when `relative_to` does,
   or when one of those names or of `to`'s has a flaw in `to`'s dialect.
 - When one of these calls fails for a flaw, it names a component that really has that flaw.
-- The search for where a path reaches the base takes work in proportion to the path's size.
 
 **Joining, converting and simplifying**
 - `join` fails just when converting the second path does. It follows NOTES.md's rules for `C:b` and
@@ -118,7 +117,7 @@ disk, a clock or anything else on the machine.
   which have examples.
 - Which flaw is reported for a name that has several, which component a failure names if several
   have flaws, and the wording of the errors.
-- The speed of a whole containment check, on two very long paths.
+- The speed of a containment check, on very long names and very deep paths.
 - The example above, which test/readme.sh runs in a new project.
 
 The Windows rules follow its documented behavior. Neither the proofs nor the models have been

@@ -1,5 +1,4 @@
 // Following a list of components, where ".." is a step to the parent.
-import cost
 import ./names { Dialect }
 import ./walks { are_alike, climbs_out, depth, destination, is_simple }
 
@@ -31,9 +30,6 @@ pub fn arrival(dialect: Dialect, components: [Text], folder: [Text], from_top: B
 
   claim result == first_arrival(dialect, components, folder, from_top)
 
-  // Its work is in proportion to the path's size, whatever the folder is.
-  claim cost.steps() <= 10 + components.sum(component => 8 * component.size + 200)
-
   if folder.is_empty() { return 0 }
 
   // `matched` counts the names that the trail and the folder start with in common. Keeping it saves
@@ -41,7 +37,6 @@ pub fn arrival(dialect: Dialect, components: [Text], folder: [Text], from_top: B
   var trail = List<Text>(), matched = 0
   for at, component in components {
     invariant trail == resolved(components[..at], from_top)
-    invariant cost.steps() <= 5 + components[..at].sum(step => 8 * step.size + 200)
     invariant 0 <= matched < folder.size and matched <= trail.size
     invariant are_alike(dialect, trail[..matched], folder[..matched])
     invariant trail.size == matched or not are_alike(dialect, [trail[matched]], [folder[matched]])

@@ -188,3 +188,12 @@ test "a long name that nearly matches the base's is still quick to check" {
   path = windows(long + "c" + "/x/..".repeat(500_000))
   expect path.relative_to(windows(long + "b")) fails :outside
 }
+
+// If a step went back over a name or a trail of this size, it would pass a test's limit on work.
+test "a check is quick whatever is large in the base, and however the path wanders by it" {
+  large = each("a".repeat(4_000_000), "a/".repeat(50_000), "../".repeat(50_000))
+  (ending, expected) = each(("b", Verdict.inside(".")), ("c", Verdict.outside))
+  wandering = each("/x/..".repeat(50_000), "/x".repeat(50_000) + "/..".repeat(50_000))
+  path = "x/../" + large + ending + wandering
+  expect verdict(each(Dialect.all), large + "b", path) == expected
+}
