@@ -59,6 +59,9 @@ Parsing drops `.` steps and repeated or trailing separators, and puts a drive's 
 case. It refuses an empty text, and a device path such as `\\.\pipe\x`. NOTES.md has the finer
 rules.
 
+**Give `join_inside` a path that you don't trust just as it was parsed.** Simplifying it first can
+cancel a flaw: `1:\..\a` is refused, but it simplifies to `a`, which isn't.
+
 **Text can't show what's on a disk.** A symbolic link under the base can still lead out of it, and
 a link or a short name such as `PROGRA~1` can lead into it. So use `is_inside` to allow a path, and
 don't take `false` as proof that it's somewhere else. Windows names are matched in any ASCII case, so

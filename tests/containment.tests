@@ -34,6 +34,7 @@ test verdict {
   :posix, "/data/a", "/data"                      => :outside
   :posix, "/data/a", "/data/b/a"                  => :outside
   :posix, "a", "../a"                             => :outside
+  :posix, "..", "a"                               => :outside
   :posix, "/data", "/data/.."                     => :escapes
   :posix, "/data", "/data/a/../../data2"          => :escapes
   :posix, "/data", "/data/../data/a"              => :escapes
@@ -48,6 +49,7 @@ test verdict {
   :windows, "C:a", `C:a\b`                        => :inside("b")
   :windows, `\\host\docs`, `\\HOST\Docs\a`        => :inside("a")
   :windows, `C:\data`, `C:\data2`                 => :outside
+  :windows, `C:\é`, `C:\É\x`                      => :outside
   :windows, `C:\k`, "C:\\\u{212A}"                => :outside
   :windows, `C:\data`, `C:\data/..\a`             => :escapes
   :windows, `\\host\docs`, `\\host\docs\..\other` => :escapes

@@ -19,6 +19,11 @@ test "a relative path converts both ways" {
   expect posix(".").convert(:windows) == windows(".")
 }
 
+test "what may be a short name converts, and so does a very long name" {
+  name = each("GIT~1", "a".repeat(300))
+  expect posix(name).convert(:windows) == windows(name)
+}
+
 // Returns the component that stops a path from converting to the other dialect, and its flaw.
 fn obstacle(dialect: Dialect, text: Str) -> (Text, Flaw)? {
   _ = parse(dialect, text)

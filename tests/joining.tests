@@ -33,6 +33,15 @@ test joined {
   :windows, `\`, `??\C:\b`             => `\.\??\C:\b`
 }
 
+test "simplify and join take a flawed name as it's written, where join_inside refuses it" {
+  base = windows(`\\?\C:\out`)
+  expect base.join(windows("b.")).text() == `\\?\C:\out\b.`
+  expect base.join_inside(windows("b.")) fails :component(_)
+
+  expect windows(`1:\..\a`).simplify() == windows("a")
+  expect base.join_inside(windows(`1:\..\a`)) fails :component(_)
+}
+
 // A model of a Windows shell, which has a current volume, and a current folder on each volume.
 data Shell { volume: Text, folders: Map<Text, Text> }
 

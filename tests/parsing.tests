@@ -30,6 +30,7 @@ test parts {
   :windows, `\\host\docs`          => (share("host", "docs"), [])
   :windows, `\\host\C$\`           => (share("host", "C$"), [])
   :windows, `//10.0.0.1/my docs\a` => (share("10.0.0.1", "my docs"), ["a"])
+  :windows, `\\host.\docs \a`      => (share("host.", "docs "), ["a"])
   :windows, `\/host/docs/..`       => (share("host", "docs"), [".."])
 }
 
