@@ -60,7 +60,7 @@ test "a failure says what's wrong" {
   expect (posix(`a/b\c`).convert(:windows).text() catch e { "{e}" })
     == `on Windows, "b\c" contains a separator`
   expect (windows("a\0").convert(:posix).text() catch e { "{e}" })
-    == "on POSIX, \"a\0\" contains the control character 0x00"
+    == `on POSIX, "a<U+0000>" contains the control character 0x00`
   expect (posix("a.").convert(:windows).text() catch e { "{e}" })
     == `on Windows, "a." ends with a dot or a space`
   expect (windows(`C:\a`).convert(:posix).text() catch e { "{e}" })
