@@ -10,6 +10,8 @@ pub type NotInside =
 
 NotInside is Shown {
   fn text(self) -> Text {
+    claim escaping.is_safe(result)
+
     match self {
       :escapes => "the path escapes from the base by a parent step"
       :outside => "the path is outside the base"

@@ -6,6 +6,8 @@ pub data Problem { component: Text, dialect: Dialect, flaw: Flaw }
 
 Problem is Shown {
   fn text(self) -> Text {
+    claim escaping.is_safe(result)
+
     system = match @dialect {
       :posix => "POSIX"
       :windows => "Windows"
@@ -21,6 +23,8 @@ pub type ConvertError =
 
 ConvertError is Shown {
   fn text(self) -> Text {
+    claim escaping.is_safe(result)
+
     match self {
       :component(problem) => "{problem}"
       :root(root) => "the other dialect has no root that means the same as {roots.prefix(root)}"

@@ -1,4 +1,5 @@
 // The dialects, and what each of them makes of a single name.
+import ./escaping
 
 // :posix has slash paths, as on Linux and macOS. :windows has drive-letter and network-share paths.
 pub type Dialect = posix | windows
@@ -12,6 +13,8 @@ pub type Flaw =
 
 Flaw is Shown {
   fn text(self) -> Text {
+    claim escaping.is_safe(result)
+
     match self {
       :separator => "contains a separator"
       :forbidden_character(c) if c < ' ' => "contains the control character 0x{Int(c).hex(2)}"

@@ -8,6 +8,7 @@ part containment, converting, joining, proofs/round_trip
 // Paths come from outside, so no text may cause a panic.
 must not panic
 
+import ./escaping
 import ./names
 import ./roots
 import ./spellings { components_in, is_one_component }

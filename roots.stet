@@ -1,4 +1,5 @@
 // The kinds of root that a path can have, and how each is read and written.
+import ./escaping
 import ./names { Dialect }
 import ./spellings { components_in }
 
@@ -26,6 +27,8 @@ pub type ParseError =
 
 ParseError is Shown {
   fn text(self) -> Text {
+    claim escaping.is_safe(result)
+
     match self {
       :empty => "the path is empty"
       :incomplete_share => "a network path needs both a server and a share"

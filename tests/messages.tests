@@ -1,5 +1,5 @@
 // An error's text is safe to print, though it quotes a path that isn't trusted.
-import purepath { parse }
+import purepath { ConvertError, Flaw, NotInside, ParseError, Problem, Share, parse }
 import ./samples { posix, windows }
 
 test "a refused name can't forge the message that refuses it" {
@@ -34,3 +34,43 @@ test "a change of direction is escaped, and a letter past ASCII isn't" {
 test "a path's own text isn't escaped" {
   expect posix("/out").join_inside(posix("a\tb")).text() == "/out/a\tb"
 }
+
+// A model of how a message shows one character.
+fn shown(c: Char) -> Text {
+  ranges = [(0x0000, 0x001F), (0x007F, 0x009F), (0x2028, 0x202E), (0x2066, 0x2069)]
+  if not ranges.any(((first, last)) => first <= Int(c) <= last) { return "{c}" }
+  digits = [12, 8, 4, 0].map(shift => Char("0123456789ABCDEF"[(Int(c) >> shift) & 15]))
+  "<U+{Text.from_chars(digits)}>"
+}
+
+// Tries the name in each place where an error quotes one.
+fn expect_quoted(name: Str) {
+  quoted = name.char_list().map(shown).join("")
+  problem = Problem { component: name, dialect: :posix, flaw: :separator }
+  expect "{problem}" == "on POSIX, \"{quoted}\" contains a separator"
+  expect "{ConvertError.component(problem)}" == "{problem}"
+  expect "{NotInside.component(problem)}" == "{problem}"
+  expect "{ParseError.bad_share_name(name)}"
+    == "\"{quoted}\" can't be the name of a server or a share"
+  expect "{ParseError.bad_verbatim_component(name)}"
+    == "a verbatim path can't have the component \"{quoted}\""
+  expect "{ConvertError.root(:share(Share { server: name, name }))}"
+    == "the other dialect has no root that means the same as \\\\{quoted}\\{quoted}\\"
+}
+
+test "every error escapes just the listed characters of any name" (name: Text) {
+  expect_quoted(name)
+}
+
+test "every error escapes just the listed characters in all of Unicode" {
+  plane = each(0..=16)
+  chars = List.filled_by(0x10000, i => plane * 0x10000 + i).filter_map(code => Char.of(u32(code)))
+  expect_quoted(Text.from_chars(chars))
+}
+
+test "a name that looks like an escape is quoted as it is" {
+  expect "{ParseError.bad_share_name("<U+001B>")}" == "{ParseError.bad_share_name("\u{1b}")}"
+}
+
+// No call reports this flaw, but a caller can build it.
+expect "{Flaw.forbidden_character('\u{9b}')}" == "contains the forbidden character '<U+009B>'"
