@@ -59,6 +59,12 @@ Parsing drops `.` steps and repeated or trailing separators, and puts a drive's 
 case. It refuses an empty text, and a device path such as `\\.\pipe\x`. NOTES.md has the finer
 rules.
 
+**An error's text is safe to print,** and so is a problem's. Each character from U+0000 to U+001F,
+U+007F to U+009F, U+2028 to U+202E or U+2066 to U+2069 is written with four upper-case hex digits, as
+in `<U+001B>`, and every other is left as it is. The name or root that an error carries as a value
+stays exact, and so does a path's own text, so take care in printing those. A name that really
+contains `<U+001B>` can only be told apart by that value.
+
 **Give `join_inside` a path that you don't trust just as it was parsed.** Simplifying it first can
 cancel a flaw: `1:\..\a` is refused, but it simplifies to `a`, which isn't.
 
@@ -109,6 +115,11 @@ even if it has a flaw. Windows names are compared without regard to ASCII case.
   either. If one has, the failure names such a component, and otherwise it names the root.
 - A simplified path leads to the same place, and has `..` only at the start, and not after a root
   that's the top of a tree.
+
+**Errors**
+- The text of an error, a problem or a flaw never has one of the characters listed above.
+- Escaping writes each of those as its code, and changes nothing else in a message. The wording that
+  it's given is only tested.
 
 No call panics, on any text. The compiler also checks, by a limit in package.stet, that none uses a
 disk, a clock or anything else on the machine.

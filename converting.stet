@@ -13,7 +13,7 @@ Problem is Shown {
       :windows => "Windows"
     }
 
-    "on {system}, \"{@component}\" {@flaw}"
+    escaping.escape("on {system}, \"{@component}\" {@flaw}")
   }
 }
 
@@ -27,7 +27,8 @@ ConvertError is Shown {
 
     match self {
       :component(problem) => "{problem}"
-      :root(root) => "the other dialect has no root that means the same as {roots.prefix(root)}"
+      :root(root) =>
+        escaping.escape("the other dialect has no root that means the same as {roots.prefix(root)}")
     }
   }
 }

@@ -15,13 +15,15 @@ Flaw is Shown {
   fn text(self) -> Text {
     claim escaping.is_safe(result)
 
-    match self {
+    message = match self {
       :separator => "contains a separator"
       :forbidden_character(c) if c < ' ' => "contains the control character 0x{Int(c).hex(2)}"
       :forbidden_character(c) => "contains the forbidden character '{c}'"
       :reserved_name => "is reserved for a device"
       :trailing_dot_or_space => "ends with a dot or a space"
     }
+
+    escaping.escape(message)
   }
 }
 

@@ -29,7 +29,7 @@ ParseError is Shown {
   fn text(self) -> Text {
     claim escaping.is_safe(result)
 
-    match self {
+    message = match self {
       :empty => "the path is empty"
       :incomplete_share => "a network path needs both a server and a share"
       :bad_share_name(name) => "\"{name}\" can't be the name of a server or a share"
@@ -37,6 +37,8 @@ ParseError is Shown {
       :bad_verbatim_component(component) =>
         "a verbatim path can't have the component \"{component}\""
     }
+
+    escaping.escape(message)
   }
 }
 
