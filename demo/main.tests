@@ -14,3 +14,10 @@ test "only the safe entries are copied" {
     `skip why?: on Windows, "why?" contains the forbidden character '?'`,
   ]
 }
+
+test "an entry can't forge the line that reports it" {
+  folder = parse(:windows, `C:\out`)
+  expect plan(folder, "a\rb")
+    == "skip a\u{fffd}b: on Windows, \"a<U+000D>b\" contains the control character 0x0d"
+  expect plan(folder, "a\u{202e}b") == "copy a\u{fffd}b to C:\\out\\a\u{fffd}b"
+}
