@@ -25,6 +25,13 @@ test "a tour" {
   // A path with a root moves to another dialect by naming a folder on each side.
   file = parse(:posix, "/mnt/c/build/log")
   expect file.rebase(parse(:posix, "/mnt/c"), parse(:windows, `C:\`)).text() == `C:\build\log`
+
+  // A root prints as it starts a plain path, and so does a share.
+  app = parse(:windows, "//nas/builds/app")
+  expect "{app.root}" == `\\nas\builds\`
+  expect app.root is :share(share) and "{share}" == `\\nas\builds\`
+  long = parse(:windows, `\\?\UNC\nas\builds\app`)
+  expect "{long.root}" == `\\nas\builds\`
 }
 ```
 

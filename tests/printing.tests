@@ -29,3 +29,18 @@ test "any path reads back as itself" (dialect: Dialect, text: Text) {
   path = parse(dialect, text) catch _ { return }
   expect parse(dialect, path.text()) == path
 }
+
+fn printed_root(dialect: Dialect, text: Str) -> Text { "{parse(dialect, text).root}" }
+
+test printed_root {
+  :posix, "/a"                       => "/"
+  :posix, "a"                        => ""
+  :windows, "c:/a"                   => `C:\`
+  :windows, `\\?\C:\a`               => `C:\`
+  :windows, "c:a"                    => "C:"
+  :windows, `\a`                     => `\`
+  :windows, "a"                      => ""
+  :windows, "//nas/builds/app"       => `\\nas\builds\`
+  :windows, `\\?\UNC\nas\builds\app` => `\\nas\builds\`
+  :windows, "\\\\h\u{9b}\\s\\a"      => "\\\\h\u{9b}\\s\\"
+}
