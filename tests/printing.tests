@@ -44,3 +44,15 @@ test printed_root {
   :windows, `\\?\UNC\nas\builds\app` => `\\nas\builds\`
   :windows, "\\\\h\u{9b}\\s\\a"      => "\\\\h\u{9b}\\s\\"
 }
+
+test "every short, plain path starts with its root's text, which reads back as that root" {
+  dialect = each(Dialect.all)
+  for path in samples.awkward_paths(dialect) {
+    root = "{path.root}"
+    expect path.text().starts_with(root)
+    expect parse(dialect, root + "a") returns read_back
+      and read_back.root == path.root
+      and read_back.components == ["a"]
+    if path.root is :share(share) { expect "{share}" == root }
+  }
+}

@@ -1,0 +1,25 @@
+#!/bin/sh
+# Checks that an importer can print each public type. The package's own tests can't show that, since
+# they're allowed to print a type by its parts.
+set -eu
+
+types=$(sed -nE 's/^pub (type|data) ([A-Za-z0-9]+).*/\2/p' \
+  purepath.stet $(grep -l '^part of purepath$' ./*.stet))
+[ -n "$types" ] || { echo "found no public types" >&2; exit 1; }
+
+package=$PWD
+project=$(mktemp -d)
+trap 'rm -rf "$project"' EXIT
+cd "$project"
+
+grep '^stet ' "$package/package.stet" > package.stet
+stet add "$package" you/purepath
+
+{
+  echo 'import you/purepath'
+  for type in $types; do
+    name=$(echo "$type" | tr '[:upper:]' '[:lower:]')
+    printf '\npub fn show_%s(value: purepath.%s) -> Text { "{value}" }\n' "$name" "$type"
+  done
+} > showing.stet
+stet check showing.stet
