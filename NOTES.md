@@ -17,7 +17,7 @@ None.
 7. No error's or problem's text has a character from U+0000 to U+001F, U+007F to U+009F, U+2028 to
    U+202E or U+2066 to U+2069, whatever the input.
 8. Only those characters are escaped, and only there. The values that an error carries are exact,
-   and so is the text of a path.
+   and so is the text of a path, a root or a share.
 
 ## Other rules
 - POSIX reads `//a` as `/a`, as Linux and macOS do.

@@ -43,6 +43,7 @@ demo/main.stet is a program that uses it to plan the unpacking of an archive.
 |-|-|
 | `parse(dialect, text)` | Reads a `:posix` or `:windows` path into its `root` and `components`, or fails with a `ParseError`. |
 | `path.text()` | Writes it in its own dialect, as `"{path}"` does. |
+| `path.root.text()` | Writes the root as it starts a plain path, as `"{path.root}"` does: `/`, `\`, `C:`, `C:\`, `\\server\share\`, or nothing if it's relative. A verbatim path's root has the plain form too. A share prints as its root does. |
 | `path.is_absolute()` | Says whether it's the same place whatever the current drive and folder are. |
 | `path.simplify()` | Cancels each `..` against the name before it. |
 | `base.join(path)` | Returns where `path` leads from `base`, which can be anywhere. A path in another dialect is converted first. |
@@ -69,8 +70,8 @@ rules.
 **An error's text is safe to print,** and so is a problem's. Each character from U+0000 to U+001F,
 U+007F to U+009F, U+2028 to U+202E or U+2066 to U+2069 is written with four upper-case hex digits, as
 in `<U+001B>`, and every other is left as it is. The name or root that an error carries as a value
-stays exact, and so does a path's own text, so take care in printing those. A name that really
-contains `<U+001B>` can only be told apart by that value.
+stays exact, and so does the text of a path, a root or a share, so take care in printing those. A
+name that really contains `<U+001B>` can only be told apart by that value.
 
 **Give `join_inside` a path that you don't trust just as it was parsed.** Simplifying it first can
 cancel a flaw: `1:\..\a` is refused, but it simplifies to `a`, which isn't.
@@ -94,6 +95,7 @@ even if it has a flaw. Windows names are compared without regard to ASCII case.
   components are what's between the slashes, apart from what's empty or `.`.
 - A path's root belongs to its dialect, and `is_absolute` follows the table above. A verbatim path
   is always absolute, and never has `..`.
+- A root's or a share's text is exactly what starts a plain path that has it.
 - A name has a flaw exactly when it has a separator or a forbidden character, or on Windows is
   reserved or ends with a dot or a space. `..` has none. `problems` lists all such components in
   order, each with a flaw that it really has.
@@ -139,7 +141,8 @@ disk, a clock or anything else on the machine.
 - Which flaw is reported for a name that has several, which component a failure names if several
   have flaws, and the wording of the errors.
 - The speed of a containment check, on very long names and very deep paths.
-- The example above, which test/readme.sh runs in a new project.
+- The example above, which test/readme.sh runs in a new project, and that such a project can print
+  each public type.
 
 The Windows rules follow its documented behavior. Neither the proofs nor the models have been
 compared with Windows itself.

@@ -27,8 +27,7 @@ ConvertError is Shown {
 
     match self {
       :component(problem) => "{problem}"
-      :root(root) =>
-        escaping.escape("the other dialect has no root that means the same as {roots.prefix(root)}")
+      :root(root) => escaping.escape("the other dialect has no root that means the same as {root}")
     }
   }
 }

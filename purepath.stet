@@ -100,7 +100,7 @@ PurePath is Shown {
   fn text(self) -> Text {
     claim result == spelling_of(self)
 
-    prefix = if @is_verbatim { verbatim.prefix(@root) } else { roots.prefix(@root) }
+    prefix = if @is_verbatim { verbatim.prefix(@root) } else { @root.text() }
     first = @components.first() else return if @root is :relative { "." } else { prefix }
     match @dialect {
       :posix => prefix + @components.join("/")

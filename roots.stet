@@ -87,17 +87,27 @@ pub fn are_same(a: Root, b: Root) -> Bool {
   }
 }
 
-// Returns what comes before a path's first component.
-pub fn prefix(root: Root) -> Text {
-  claim result == spelling_of(root)
+Root is Shown {
+  // Returns what comes before a plain path's first component, with nothing escaped.
+  fn text(self) -> Text {
+    claim result == spelling_of(self)
 
-  match root {
-    :relative => ""
-    :slash => "/"
-    :current_drive => "\\"
-    :drive_relative(letter) => "{letter}:"
-    :drive(letter) => "{letter}:\\"
-    :share(share) => "\\\\{share.server}\\{share.name}\\"
+    match self {
+      :relative => ""
+      :slash => "/"
+      :current_drive => "\\"
+      :drive_relative(letter) => "{letter}:"
+      :drive(letter) => "{letter}:\\"
+      :share(share) => share.text()
+    }
+  }
+}
+
+Share is Shown {
+  fn text(self) -> Text {
+    claim result == spelling_of(:share(self))
+
+    "\\\\{@server}\\{@name}\\"
   }
 }
 

@@ -52,7 +52,7 @@ spec fn are_names(parts: [[u8]]) -> Bool {
 pub fn prefix(root: Root) -> Text {
   claim result == spelling_of(root)
 
-  plain = roots.prefix(root)
+  plain = root.text()
   if plain.strip_prefix(`\\`) is some(share) { marker + `UNC\` + share } else { marker + plain }
 }
 
