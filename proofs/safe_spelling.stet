@@ -14,6 +14,8 @@ proof fn spelling_is_safe(chars: [Char]) {
     spelling_is_safe(before)
     char_spelling_is_safe(last)
     utf8_join(spelling_of(before), spelling_of_char(last))
+
+    // No new character can form where the two spellings meet.
     utf8_chars_join(spelling_of(before), spelling_of_char(last))
   }
 }
@@ -21,16 +23,4 @@ proof fn spelling_is_safe(chars: [Char]) {
 proof fn char_spelling_is_safe(c: Char) {
   claim is_utf8(spelling_of_char(c)) and is_safe(spelling_of_char(c))
   claim if is_safe_code(Int(c)) { utf8_chars(spelling_of_char(c)) == [Int(c)] }
-
-  if is_safe_code(Int(c)) { utf8_one(Int(c)) } else { printable_ascii_is_safe(spelling_of_char(c)) }
-}
-
-proof fn printable_ascii_is_safe(text: [u8]) {
-  decreases text.size
-
-  require every byte in text { ' ' <= byte <= '~' }
-
-  claim is_utf8(text) and is_safe(text)
-
-  if text.size > 0 { printable_ascii_is_safe(text[1..]) }
 }
