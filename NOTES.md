@@ -14,10 +14,15 @@ None.
    step that climbs above its start.
 5. A path that's printed reads back as the same path, so no name ever turns into a root.
 6. The answers depend on the text alone, and never on a disk or on the machine.
-7. No error's or problem's text has a character from U+0000 to U+001F, U+007F to U+009F, U+2028 to
-   U+202E or U+2066 to U+2069, whatever the input.
+7. No error's, problem's or refusal's text has a character from U+0000 to U+001F, U+007F to U+009F,
+   U+2028 to U+202E or U+2066 to U+2069, or U+061C, U+200E or U+200F, whatever the input.
 8. Only those characters are escaped, and only there. The values that an error carries are exact,
    and so is the text of a path, a root or a share.
+9. In a plan, no accepted file shares its place with another accepted entry, or with a folder that
+   one needs.
+10. Every path that a plan accepts is inside the target, has no flaw and is within the limits.
+11. A plan refuses an entry only for one of its five reasons, which is true of that entry. Later
+    entries never change a verdict.
 
 ## Other rules
 - POSIX reads `//a` as `/a`, as Linux and macOS do.
@@ -31,7 +36,7 @@ None.
 - The reserved names are CON, PRN, AUX, NUL, CONIN$, CONOUT$, and COM or LPT with 1 to 9, ¹, ² or ³.
   They're reserved in any case and with any extension, as they were before Windows 11.
 - A very long name converts, and so does one such as `GIT~1`, since limits on length and short names
-  depend on the file system.
+  depend on the file system. Only a plan checks lengths, against the limits that its caller gives.
 - Only a relative path converts to the other dialect, so `/a` doesn't become `\a`. `rebase` moves a
   path that has a root.
 - Converting a path to its own dialect returns it as it is, flaws and all.
@@ -52,3 +57,23 @@ None.
   can't have an empty component, `.`, `..` or a slash, so a join onto it is simplified. Its names
   have the same flaws as in the plain form, since most programs couldn't open them.
 - `==` compares spellings, so it doesn't simplify or ignore case.
+
+## Rules for a plan
+- Under a Windows target, names match if Unicode's simple case folding makes them equal. Under a
+  POSIX target they must be identical, or with loose matching be a canonical caseless match. Loose
+  matching changes nothing on Windows, and containment keeps its own rule on case in both dialects.
+- The earlier entry wins. An accepted entry takes its place, and needs each folder on the way down to
+  it. A name that a parent step cancels needs nothing, and a refused entry takes and needs nothing.
+- Folders in one place with matching names are one folder, which may be listed any number of times.
+  Later paths spell it as the first accepted entry that listed or needed it did.
+- Lengths count UTF-16 units on Windows and UTF-8 bytes on POSIX, and exactly the limit is allowed.
+  The name limit is on each name below the target. The path limit is on the whole text, with any
+  `\\?\`, so it can refuse even the folder `.`.
+- Lengths are those of the path as it would be returned. For an entry that clashes, that has the
+  earlier spelling of each folder that it shares, and its own from the name that clashes onward.
+- An entry gets the first refusal that applies: joining it inside the target fails, it's a file at the
+  target itself, a name is too long, the path is too long, or it clashes with an accepted entry.
+- A clash names the earliest accepted entry that it clashes with, by its position among all of the
+  entries, from 0, and the path that it was given.
+- A plan's time grows in step with the size of the paths given and returned. So a long target is paid
+  for once, and again only by an entry whose verdict has a path.
