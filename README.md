@@ -68,10 +68,11 @@ case. It refuses an empty text, and a device path such as `\\.\pipe\x`. NOTES.md
 rules.
 
 **An error's text is safe to print,** and so is a problem's. Each character from U+0000 to U+001F,
-U+007F to U+009F, U+2028 to U+202E or U+2066 to U+2069 is written with four upper-case hex digits, as
-in `<U+001B>`, and every other is left as it is. The name or root that an error carries as a value
-stays exact, and so does the text of a path, a root or a share, so take care in printing those. A
-name that really contains `<U+001B>` can only be told apart by that value.
+U+007F to U+009F, U+2028 to U+202E or U+2066 to U+2069, and each of the direction marks U+061C,
+U+200E and U+200F, is written with four upper-case hex digits, as in `<U+001B>`. Every other is left
+as it is. The name or root that an error carries as a value stays exact, and so does the text of a
+path, a root or a share, so take care in printing those. A name that really contains `<U+001B>` can
+only be told apart by that value.
 
 **Give `join_inside` a path that you don't trust just as it was parsed.** Simplifying it first can
 cancel a flaw: `1:\..\a` is refused, but it simplifies to `a`, which isn't.

@@ -30,10 +30,10 @@ pub fn escape(message: Str) -> Text {
   escaped
 }
 
-// These are the controls, the line and paragraph separators, and what sets a run of text's
+// These are the controls, the line and paragraph separators, and what marks or sets text's
 // direction. `Char.is_unsafe_to_print` has more, which a message has to keep as they are.
 fn needs_escape(c: Char) -> Bool {
-  Int(c) is 0..=0x1f | 0x7f..=0x9f | 0x2028..=0x202e | 0x2066..=0x2069
+  Int(c) is 0..=0x1f | 0x7f..=0x9f | 0x61c | 0x200e | 0x200f | 0x2028..=0x202e | 0x2066..=0x2069
 }
 
 // Whether a text is free of the characters that could disguise it in a terminal or a log. The rest
@@ -43,7 +43,12 @@ pub spec fn is_safe(text: [u8]) -> Bool {
 }
 
 spec fn is_safe_code(code: Int) -> Bool {
-  0x1f < code < 0x7f or 0x9f < code < 0x2028 or 0x202e < code < 0x2066 or 0x2069 < code
+  0x1f < code < 0x7f
+    or 0x9f < code < 0x61c
+    or 0x61c < code < 0x200e
+    or 0x200f < code < 0x2028
+    or 0x202e < code < 0x2066
+    or 0x2069 < code
 }
 
 spec fn spelling_of(chars: [Char]) -> [u8] {

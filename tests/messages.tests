@@ -31,6 +31,11 @@ test "a change of direction is escaped, and a letter past ASCII isn't" {
     and "{error}" == `on Windows, "é<U+202E>txt.exe?" contains the forbidden character '?'`
 }
 
+test "a direction mark is escaped" {
+  expect posix("a\u{200e}\u{61c}?").convert(:windows) fails error
+    and "{error}" == `on Windows, "a<U+200E><U+061C>?" contains the forbidden character '?'`
+}
+
 test "a path's own text isn't escaped" {
   expect posix("/out").join_inside(posix("a\tb")).text() == "/out/a\tb"
 }
@@ -38,7 +43,8 @@ test "a path's own text isn't escaped" {
 // A model of how a message shows one character.
 fn shown(c: Char) -> Text {
   ranges = [(0x0000, 0x001F), (0x007F, 0x009F), (0x2028, 0x202E), (0x2066, 0x2069)]
-  if not ranges.any(((first, last)) => first <= Int(c) <= last) { return "{c}" }
+  is_mark = Int(c) is 0x061C | 0x200E | 0x200F
+  if not is_mark and not ranges.any(((first, last)) => first <= Int(c) <= last) { return "{c}" }
   digits = [12, 8, 4, 0].map(shift => Char("0123456789ABCDEF"[(Int(c) >> shift) & 15]))
   "<U+{Text.from_chars(digits)}>"
 }
