@@ -1,5 +1,5 @@
 // Paths for the other tests to try.
-import purepath { Dialect, PurePath, parse }
+import purepath { Dialect, Entry, PurePath, parse }
 
 // Returns every text that's made of up to `most` pieces.
 pub fn texts_of(pieces: [Str], most: Int) -> List<Text> {
@@ -41,3 +41,6 @@ pub fn posix(text: Str) -> PurePath {
 pub fn windows(text: Str) -> PurePath {
   parse(:windows, text) catch e { panic("{e}") }
 }
+
+pub fn file(text: Str) -> Entry { Entry { path: posix(text), kind: :file } }
+pub fn folder(text: Str) -> Entry { Entry { path: posix(text), kind: :folder } }

@@ -1,0 +1,39 @@
+// What a plan is given, and what it says of each entry.
+part of purepath
+
+pub type EntryKind = file | folder
+
+// Something to be written under a target folder. Its path can be in either dialect.
+pub data Entry { path: PurePath, kind: EntryKind }
+
+Entry is Shown {
+  fn text(self) -> Text { "{@kind.name} {@path}" }
+}
+
+pub type Verdict =
+  | accepted(PurePath)  // This is the path to write.
+  | refused(Refusal)
+
+Verdict is Shown {
+  // An accepted path is exact, as any path's text is, so only a refusal is safe to print.
+  fn text(self) -> Text {
+    match self {
+      :accepted(path) => "accepted: {path}"
+      :refused(refusal) => "refused: {refusal}"
+    }
+  }
+}
+
+// An entry gets the first of these that applies.
+pub type Refusal =
+  | not_inside(NotInside)  // `join_inside` fails with this.
+  | file_at_target         // It's a file that leads to the target itself.
+
+Refusal is Shown {
+  fn text(self) -> Text {
+    match self {
+      :not_inside(reason) => "{reason}"
+      :file_at_target => "the path is the target folder itself, so it can't be a file"
+    }
+  }
+}
