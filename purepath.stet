@@ -9,7 +9,9 @@ part containment, converting, joining, planning, verdicts, proofs/round_trip
 must not panic
 
 import ./escaping
+import ./matching { Matching }
 import ./names
+import ./places { Overlap, Places }
 import ./roots
 import ./spellings { components_in, is_one_component }
 import ./steps

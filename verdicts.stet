@@ -28,12 +28,35 @@ Verdict is Shown {
 pub type Refusal =
   | not_inside(NotInside)  // `join_inside` fails with this.
   | file_at_target         // It's a file that leads to the target itself.
+  | clash(Clash)
 
 Refusal is Shown {
   fn text(self) -> Text {
     match self {
       :not_inside(reason) => "{reason}"
       :file_at_target => "the path is the target folder itself, so it can't be a file"
+      :clash(clash) => "{clash}"
     }
+  }
+}
+
+// The earliest accepted entry that's in the way: its position in the list, from 0, and its path.
+pub data Clash { kind: ClashKind, position: Size, path: PurePath }
+
+pub type ClashKind =
+  | same_file
+  | file_on_folder  // It's a file where that entry has or needs a folder.
+  | folder_on_file  // It is or needs a folder where that entry is a file.
+
+Clash is Shown {
+  fn text(self) -> Text {
+    earlier = "entry {@position}, \"{@path}\""
+    message = match @kind {
+      :same_file => "the path is the same file as {earlier}"
+      :file_on_folder => "the path is a file where {earlier}, has or needs a folder"
+      :folder_on_file => "the path is or needs a folder where {earlier}, is a file"
+    }
+
+    escaping.escape(message)
   }
 }

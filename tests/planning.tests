@@ -1,5 +1,13 @@
-import purepath { Entry, Refusal }
+import purepath { Clash, ClashKind, Entry, PurePath, Refusal, Verdict }
 import ./samples { file, folder, posix, windows }
+
+fn files(texts: [Str]) -> List<Entry> { texts.map(file) }
+
+fn clash(kind: ClashKind, position: Size, path: PurePath) -> Verdict {
+  :refused(:clash(Clash { kind, position, path }))
+}
+
+fn accepts_all(verdicts: [Verdict]) -> Bool { verdicts.all(verdict => verdict is :accepted(_)) }
 
 test "each entry is joined inside the target, in order" {
   entries = [file("a/b"), folder("tmp/../c"), Entry { path: windows(`c:\OUT\D`), kind: :file }]
@@ -22,6 +30,77 @@ test "a folder may lead to the target itself, but a file may not" {
   text = each(".", "a/..", "/out")
   expect posix("/out").plan([file(text), folder(text)])
     == [:refused(:file_at_target), :accepted(posix("/out"))]
+}
+
+test "names that differ only in case are one file on Windows, and two on POSIX" {
+  entries = files(["net/xt_MARK.h", "net/xt_mark.h", "É.txt", "é.txt", "straße", "STRASSE"])
+  expect windows(`C:\out`).plan(entries) == [
+    :accepted(windows(`C:\out\net\xt_MARK.h`)),
+    clash(:same_file, 0, windows(`C:\out\net\xt_MARK.h`)),
+    :accepted(windows(`C:\out\É.txt`)),
+    clash(:same_file, 2, windows(`C:\out\É.txt`)),
+    :accepted(windows(`C:\out\straße`)),
+    :accepted(windows(`C:\out\STRASSE`)),
+  ]
+  expect accepts_all(posix("/out").plan(entries))
+}
+
+test "a folder keeps its first spelling, and never shares its place with a file" {
+  entries = [
+    file("Pod/a"),
+    folder("pod"),
+    file("pod/b"),
+    file("POD"),
+    file("pod/A/x"),
+    folder("pod/B"),
+  ]
+  expect windows(`C:\out`).plan(entries) == [
+    :accepted(windows(`C:\out\Pod\a`)),
+    :accepted(windows(`C:\out\Pod`)),
+    :accepted(windows(`C:\out\Pod\b`)),
+    clash(:file_on_folder, 0, windows(`C:\out\Pod\a`)),
+    clash(:folder_on_file, 0, windows(`C:\out\Pod\a`)),
+    clash(:folder_on_file, 2, windows(`C:\out\Pod\b`)),
+  ]
+}
+
+test "neither a refused entry nor a canceled name needs a folder" {
+  rooted = Entry { path: windows(`c:\OUT\B`), kind: :file }
+  entries =
+    files(["Doc/aux.c", "../x", "doc", "tmp/../b", "tmp"]) + [rooted, file("."), folder(".")]
+  verdicts = windows(`C:\out`).plan(entries)
+  expect verdicts[0] is :refused(refusal)
+    and refusal is :not_inside(:component(_))
+    and "{refusal}" == `on Windows, "aux.c" is reserved for a device`
+  expect verdicts[1..] == [
+    :refused(:not_inside(:escapes)),
+    :accepted(windows(`C:\out\doc`)),
+    :accepted(windows(`C:\out\b`)),
+    :accepted(windows(`C:\out\tmp`)),
+    clash(:same_file, 3, windows(`C:\out\b`)),
+    :refused(:file_at_target),
+    :accepted(windows(`C:\out`)),
+  ]
+}
+
+test "containment keeps its own rule on case" {
+  entry = Entry { path: windows(`C:\É\x`), kind: :file }
+  expect windows(`C:\é`).plan([entry]) == [:refused(:not_inside(:outside))]
+}
+
+test "a clash escapes the earlier path in its text, and carries it exactly" {
+  name = "a\u{1b}\u{200f}"
+  verdicts = posix("/out").plan(files([name, name]))
+  expect verdicts == [:accepted(posix("/out/{name}")), clash(:same_file, 0, posix("/out/{name}"))]
+  expect verdicts[1] is :refused(refusal)
+    and "{refusal}" == `the path is the same file as entry 0, "/out/a<U+001B><U+200F>"`
+}
+
+fn clash_text(kind: ClashKind) -> Text { "{Clash { kind, position: 7, path: posix("/a") }}" }
+
+test clash_text {
+  :file_on_folder => `the path is a file where entry 7, "/a", has or needs a folder`
+  :folder_on_file => `the path is or needs a folder where entry 7, "/a", is a file`
 }
 
 test "an entry and a verdict can be printed" {
