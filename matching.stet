@@ -3,13 +3,12 @@
 import unicode
 import ./names { Dialect }
 
-pub type Matching = exact | simple_case
+pub type Matching = exact | simple_case | loose
 
-pub fn for_target(dialect: Dialect) -> Matching {
-  match dialect {
-    :posix => :exact
-    :windows => :simple_case
-  }
+pub table for_target(dialect: Dialect, is_loose: Bool) -> Matching {
+  :windows | _     => :simple_case
+  :posix   | true  => :loose
+  :posix   | false => :exact
 }
 
 pub fn Matching.keys(self, components: [Text]) -> List<Text> { components.map(name => @key(name)) }
@@ -19,5 +18,6 @@ fn Matching.key(self, name: Str) -> Text {
   match self {
     :exact => name
     :simple_case => unicode.fold_simple(name)
+    :loose => unicode.nfd(unicode.fold_full(unicode.nfd(name)))
   }
 }

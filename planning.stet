@@ -3,8 +3,11 @@ part of purepath
 
 // Returns a verdict for each entry, in order: the path to write under this folder, or why it's
 // refused. Where two entries clash, the earlier one wins.
-pub fn PurePath.plan(self, entries: [Entry]) -> List<Verdict> {
-  var planner = Planner { target: self, matching: matching.for_target(@dialect) }
+//
+// Names match in any case on Windows. On POSIX they have to be identical, unless `is_loose` asks
+// to ignore case and how accents are composed, as a Mac does.
+pub fn PurePath.plan(self, entries: [Entry], is_loose: Bool = false) -> List<Verdict> {
+  var planner = Planner { target: self, matching: matching.for_target(@dialect, is_loose) }
   var verdicts = List<Verdict>()
   for entry in entries { verdicts.push(planner.decide(entry)) }
 
