@@ -5,9 +5,21 @@ part of purepath
 // refused. Where two entries clash, the earlier one wins.
 //
 // Names match in any case on Windows. On POSIX they have to be identical, unless `is_loose` asks
-// to ignore case and how accents are composed, as a Mac does.
-pub fn PurePath.plan(self, entries: [Entry], is_loose: Bool = false) -> List<Verdict> {
-  var planner = Planner { target: self, matching: matching.for_target(@dialect, is_loose) }
+// to ignore case and how accents are composed, as a Mac does. The limits count UTF-16 units on
+// Windows and bytes on POSIX, in each name below this folder and in a path's whole text.
+pub fn PurePath.plan(
+  self,
+  entries: [Entry],
+  is_loose: Bool = false,
+  longest_name: Size? = none,
+  longest_path: Size? = none,
+) -> List<Verdict> {
+  var planner = Planner {
+    target: self,
+    matching: matching.for_target(@dialect, is_loose),
+    limits: Limits.new(self, longest_name, longest_path),
+  }
+
   var verdicts = List<Verdict>()
   for entry in entries { verdicts.push(planner.decide(entry)) }
 
@@ -17,6 +29,7 @@ pub fn PurePath.plan(self, entries: [Entry], is_loose: Bool = false) -> List<Ver
 type Planner {
   target: PurePath,
   matching: Matching,
+  limits: Limits,
   earlier: List<Occupant> = [],  // There's one for each entry so far.
   taken: Places = Places.new(),
 }
@@ -49,6 +62,7 @@ fn Planner.place(self, entry: Entry) -> Occupant fails Refusal {
   if written.kind is :file and written.names.is_empty() { fail :file_at_target }
 
   (spelled, obstacle) = @fit(written)
+  @limits.check(spelled.names)
   if obstacle is some((kind, position)) {
     fail :clash(Clash { kind, position, path: @path_to(@earlier[position]) })
   }

@@ -28,6 +28,8 @@ Verdict is Shown {
 pub type Refusal =
   | not_inside(NotInside)  // `join_inside` fails with this.
   | file_at_target         // It's a file that leads to the target itself.
+  | name_too_long(LongName)
+  | path_too_long(LongPath)
   | clash(Clash)
 
 Refusal is Shown {
@@ -35,9 +37,26 @@ Refusal is Shown {
     match self {
       :not_inside(reason) => "{reason}"
       :file_at_target => "the path is the target folder itself, so it can't be a file"
+      :name_too_long(long) => "{long}"
+      :path_too_long(long) => "{long}"
       :clash(clash) => "{clash}"
     }
   }
+}
+
+// The first name below the target that's too long.
+pub data LongName { name: Text, length: Int, limit: Size }
+
+LongName is Shown {
+  fn text(self) -> Text {
+    escaping.escape("the name \"{@name}\" has length {@length}, and the limit is {@limit}")
+  }
+}
+
+pub data LongPath { length: Int, limit: Size }
+
+LongPath is Shown {
+  fn text(self) -> Text { "the path has length {@length}, and the limit is {@limit}" }
 }
 
 // The earliest accepted entry that's in the way: its position in the list, from 0, and its path.

@@ -1,10 +1,18 @@
-import purepath { Clash, ClashKind, Entry, PurePath, Refusal, Verdict }
+import purepath { Clash, ClashKind, Entry, LongName, LongPath, PurePath, Refusal, Verdict }
 import ./samples { file, folder, posix, windows }
 
 fn files(texts: [Str]) -> List<Entry> { texts.map(file) }
 
 fn clash(kind: ClashKind, position: Size, path: PurePath) -> Verdict {
   :refused(:clash(Clash { kind, position, path }))
+}
+
+fn long_name(name: Str, length: Int, limit: Size) -> Verdict {
+  :refused(:name_too_long(LongName { name, length, limit }))
+}
+
+fn long_path(length: Int, limit: Size) -> Verdict {
+  :refused(:path_too_long(LongPath { length, limit }))
 }
 
 fn accepts_all(verdicts: [Verdict]) -> Bool { verdicts.all(verdict => verdict is :accepted(_)) }
@@ -125,6 +133,50 @@ test "containment keeps its own rule on case" {
   expect windows(`C:\é`).plan([entry]) == [:refused(:not_inside(:outside))]
   expect posix("/out").plan([file("/OUT/x")], is_loose: true) == [:refused(:not_inside(:outside))]
 }
+
+test "lengths count UTF-16 units on Windows and bytes on POSIX" {
+  entries = files(["éééé", "\u{1f600}\u{1f600}a", "ab/cd", "AB/cde", "ab/cd/e"])
+  expect windows(`C:\out`).plan(entries, longest_name: 4, longest_path: 12) == [
+    :accepted(windows(`C:\out\éééé`)),
+    long_name("\u{1f600}\u{1f600}a", 5, 4),
+    :accepted(windows(`C:\out\ab\cd`)),
+    long_path(13, 12),
+    long_path(14, 12),
+  ]
+  expect posix("/out").plan(files(["éé", "ééé"]), longest_name: 4, longest_path: 12)
+    == [:accepted(posix("/out/éé")), long_name("ééé", 6, 4)]
+}
+
+test "a folder is measured as it was first spelled" {
+  expect posix("/out").plan(files(["é/a", "e\u{301}/b"]), is_loose: true, longest_name: 2)
+    == [:accepted(posix("/out/é/a")), :accepted(posix("/out/é/b"))]
+  expect posix("/out").plan(files(["e\u{301}/a", "é/bc"]), is_loose: true, longest_path: 10)
+    == [:accepted(posix("/out/e\u{301}/a")), long_path(11, 10)]
+}
+
+test "a name that clashes is measured as it's written" {
+  entries = [file("é"), folder("ß"), file("e\u{301}"), folder("e\u{301}"), file("ẞ")]
+  expect posix("/out").plan(entries, is_loose: true, longest_name: 2)[2..]
+    == [long_name("e\u{301}", 3, 2), long_name("e\u{301}", 3, 2), long_name("ẞ", 3, 2)]
+}
+
+test "the path limit counts the whole text, with a verbatim prefix" {
+  target = windows(`\\?\C:\out`)
+  expect target.plan([file("a")]) == [:accepted(windows(`\\?\C:\out\a`))]
+  expect target.plan([file("a")], longest_path: 11) == [long_path(12, 11)]
+  expect target.plan([folder("."), file(".")], longest_path: 9)
+    == [long_path(10, 9), :refused(:file_at_target)]
+}
+
+test "the name limit is on the first long name below the target that isn't canceled" {
+  expect posix("/out").plan(files(["long/../a", "b/cc/ddd"]), longest_name: 1, longest_path: 6)
+    == [:accepted(posix("/out/a")), long_name("cc", 2, 1)]
+}
+
+expect "{long_name("a\n", 2, 1)}"
+  == `refused: the name "a<U+000A>" has length 2, and the limit is 1`
+
+expect "{long_path(13, 12)}" == "refused: the path has length 13, and the limit is 12"
 
 test "a clash escapes the earlier path in its text, and carries it exactly" {
   name = "a\u{1b}\u{200f}"
