@@ -1,0 +1,162 @@
+// Compares plans with a slow model, which is written from the rules alone.
+import purepath { Clash, ClashKind, Entry, EntryKind, LongName, LongPath, PurePath, Verdict }
+import unicode
+import ./samples { posix, windows }
+
+data Rules { target: PurePath, is_loose: Bool, longest_name: Size?, longest_path: Size? }
+
+// An entry that was accepted, with its names below the target.
+data Accepted { position: Size, kind: EntryKind, path: PurePath, below: List<Text> }
+
+fn Rules.names_match(self, a: Str, b: Str) -> Bool {
+  if @target.dialect is :windows { return unicode.equals_no_case(a, b) }
+  if @is_loose { caseless(a) == caseless(b) } else { a == b }
+}
+
+fn caseless(name: Str) -> Text { unicode.nfd(unicode.fold_full(unicode.nfd(name))) }
+
+fn Rules.is_same_place(self, a: [Text], b: [Text]) -> Bool {
+  a.size == b.size and every i in 0..a.size { @names_match(a[i], b[i]) }
+}
+
+fn Rules.length(self, text: Str) -> Int {
+  if @target.dialect is :posix { return text.size }
+  text.char_list().sum(c => if Int(c) > 0xffff { 2 } else { 1 })
+}
+
+// Returns the folders that an entry is or needs.
+fn folders_of(kind: EntryKind, below: [Text]) -> List<List<Text>> {
+  List.filled_by(if kind is :file { below.size - 1 } else { below.size }, i => copy below[..=i])
+}
+
+fn Rules.clash_with(self, kind: EntryKind, below: [Text], other: Accepted) -> ClashKind? {
+  if kind is :file and other.kind is :file and @is_same_place(below, other.below) {
+    :same_file
+  } else if kind is :file
+      and folders_of(other.kind, other.below).any(folder => @is_same_place(folder, below)) {
+    :file_on_folder
+  } else if other.kind is :file
+      and folders_of(kind, below).any(folder => @is_same_place(folder, other.below)) {
+    :folder_on_file
+  } else {
+    none
+  }
+}
+
+fn Rules.verdict(self, accepted: [Accepted], entry: Entry) -> Verdict {
+  joined = @target.join_inside(entry.path) catch e { return :refused(:not_inside(e)) }
+  written = joined.components[@target.components.size..]
+  if entry.kind is :file and written.is_empty() { return :refused(:file_at_target) }
+
+  var below = copy written
+  known = accepted.flat_map(other => folders_of(other.kind, other.below))
+  for i, folder in folders_of(entry.kind, written) {
+    if known.first_where(other => @is_same_place(other, folder)) is some(first) {
+      below[i] = first[i]
+    }
+  }
+
+  path = @target.join_inside(posix("./" + below.join("/"))) catch e { panic("{e}") }
+  for name in below {
+    if @longest_name is some(limit) and @length(name) > limit {
+      return :refused(:name_too_long(LongName { name, length: @length(name), limit }))
+    }
+  }
+
+  if @longest_path is some(limit) and @length(path.text()) > limit {
+    return :refused(:path_too_long(LongPath { length: @length(path.text()), limit }))
+  }
+
+  for other in accepted {
+    if @clash_with(entry.kind, below, other) is some(kind) {
+      return :refused(:clash(Clash { kind, position: other.position, path: other.path }))
+    }
+  }
+
+  :accepted(path)
+}
+
+// The model only looks back, so this also shows that later entries never change a verdict.
+fn expect_modeled(rules: Rules, entries: [Entry]) {
+  var accepted = List<Accepted>(), verdicts = List<Verdict>()
+  for position, entry in entries {
+    verdict = rules.verdict(accepted, entry)
+    if verdict is :accepted(path) {
+      below = path.components[rules.target.components.size..]
+      accepted.push(Accepted { position, kind: entry.kind, path, below })
+    }
+
+    verdicts.push(verdict)
+  }
+
+  found = rules.target.plan(entries, rules.is_loose, rules.longest_name, rules.longest_path)
+  expect (entries, found) == (entries, verdicts)
+}
+
+fn as_both_kinds(paths: [PurePath]) -> List<Entry> {
+  paths.flat_map(path => EntryKind.all.map(kind => Entry { path, kind }))
+}
+
+test "every three short entries get the model's verdicts" {
+  target = each(posix("/out"), windows(`C:\out`))
+  rules = Rules { target, is_loose: false, longest_name: none, longest_path: none }
+  entries = as_both_kinds(samples.paths_of(:posix, ["./"], ["a/", "A/", "b/"], 2))
+  for first in entries {
+    for second in entries {
+      for third in entries { expect_modeled(rules, [first, second, third]) }
+    }
+  }
+}
+
+fn targets() -> List<PurePath> {
+  on_posix = ["/", ".", "..", "/a", "é/A", "/a/../A", "/a\0/.."]
+  on_windows = [".", `\`, `\a`, "C:", "C:a", `C:\`, `C:\a`, `C:\é\..\a`, `C:\nul\a?`]
+  on_shares = [`\\h\s`, `\\h\é\a`, `\\?\UNC\h\s`, `\\?\C:\`, "\\\\?\\C:\\\u{1f600}"]
+  on_posix.map(text => posix(text))
+    + on_windows.map(text => windows(text))
+    + on_shares.map(text => windows(text))
+}
+
+test "under any kind of target, every short entry gets the model's verdict" {
+  target = each(targets())
+  longest_path: Size? = each(none, 0, 1, 5)
+  steps = ["a/", "A/", "../", "aux/", "\0/"]
+  paths = samples.paths_of(:posix, ["./", "/"], steps, 3)
+    + samples.paths_of(:windows, ["./", `\`, "C:", "c:/", "D:", `\\H\s\`, `\\?\C:\`], steps, 3)
+  for entry in as_both_kinds(paths) {
+    expect_modeled(Rules { target, is_loose: false, longest_name: none, longest_path }, [entry])
+  }
+}
+
+// There are few enough of these that entries often meet, and those that match differ in length.
+table Name   | text: Str {
+  k          | "k"
+  kelvin     | "\u{212a}"
+  composed   | "é"
+  decomposed | "E\u{301}"
+  astral     | "\u{10400}"
+  parent     | ".."
+}
+
+type Depth = Size where it <= 4
+type NameLimit = Size where it <= 4
+type PathLimit = Size where it <= 24
+data Drawn { kind: EntryKind, names: [Name; 4], depth: Depth }
+
+test "any list of entries gets the model's verdicts" (
+  drawn: List<Drawn>,
+  longest_name: NameLimit?,
+  longest_path: PathLimit?,
+) {
+  entries = drawn.map(entry => {
+    text = entry.names[..entry.depth].map(name => name.text).join("/")
+    Entry { path: posix("./" + text), kind: entry.kind }
+  })
+
+  for target in [posix("/é"), posix("."), windows(`C:\é`), windows(`\\?\C:\`)] {
+    for is_loose in [false, true] {
+      expect_modeled(Rules { target, is_loose, longest_name, longest_path }, entries)
+      expect_modeled(Rules { target, is_loose, longest_name: none, longest_path: none }, entries)
+    }
+  }
+}
