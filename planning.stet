@@ -15,7 +15,7 @@ pub fn PurePath.plan(
   longest_path: Size? = none,
 ) -> List<Verdict> {
   var planner = Planner {
-    target: self,
+    target: Base.new(self),
     matching: matching.for_target(@dialect, is_loose),
     limits: Limits.new(self, longest_name, longest_path),
   }
@@ -27,7 +27,7 @@ pub fn PurePath.plan(
 }
 
 type Planner {
-  target: PurePath,
+  target: Base,
   matching: Matching,
   limits: Limits,
   earlier: List<Occupant> = [],  // There's one for each entry so far.
@@ -45,7 +45,7 @@ fn Planner.decide(edit self, entry: Entry) -> Verdict {
     return :refused(refusal)
   }
 
-  path = @path_to(occupant)
+  path = @target.with_names(occupant.names)
   @remember(occupant)
   :accepted(path)
 }
@@ -57,14 +57,14 @@ fn Planner.remember(edit self, take occupant: Occupant) {
 
 // Returns where an entry would go, after those that came before it.
 fn Planner.place(self, entry: Entry) -> Occupant fails Refusal {
-  joined = @target.join_inside(entry.path) catch reason { fail :not_inside(reason) }
-  written = Occupant { kind: entry.kind, names: joined.components[@target.components.size..] }
+  below = @target.names_below(entry.path) catch reason { fail :not_inside(reason) }
+  written = Occupant { kind: entry.kind, names: below }
   if written.kind is :file and written.names.is_empty() { fail :file_at_target }
 
   (spelled, obstacle) = @fit(written)
   @limits.check(spelled.names)
   if obstacle is some((kind, position)) {
-    fail :clash(Clash { kind, position, path: @path_to(@earlier[position]) })
+    fail :clash(Clash { kind, position, path: @target.with_names(@earlier[position].names) })
   }
 
   spelled
@@ -99,8 +99,4 @@ table clash_kind(later: EntryKind, earlier: EntryKind) -> ClashKind? {
   :file   | :folder => :file_on_folder
   :folder | :file   => :folder_on_file
   :folder | :folder => none
-}
-
-fn Planner.path_to(self, occupant: Occupant) -> PurePath {
-  PurePath { ..@target, components: @target.components + occupant.names }
 }

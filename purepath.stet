@@ -3,7 +3,7 @@
 
 pub module
 
-part containment, converting, joining, lengths, planning, verdicts, proofs/round_trip
+part bases, containment, converting, joining, lengths, planning, verdicts, proofs/round_trip
 
 // Paths come from outside, so no text may cause a panic.
 must not panic

@@ -201,3 +201,18 @@ test "an entry and a verdict can be printed" {
 }
 
 expect posix("/out").plan([]).is_empty()
+
+// Each of these would pass a test's limit on work if an entry went over the whole target.
+test "a large target doesn't slow the entries that are refused" {
+  long = "a".repeat(4_000_000)
+  target = windows(each(`C:\` + long, `C:\` + "a/".repeat(200_000), `\\` + long + `\s`))
+  path = windows(each("..", ".", "aux", "b", `\b`, `C:\b`, `D:\b`))
+  entries = List.filled(50_000, Entry { path, kind: :file })
+  expect target.plan(entries, longest_path: 260).all(verdict => verdict is :refused(_))
+}
+
+test "a flaw deep in the target is only looked for once" {
+  target = posix("a/".repeat(200_000) + "\0")
+  expect target.plan(List.filled(50_000, file("b")))
+    .all(verdict => verdict is :refused(:not_inside(:component(_))))
+}

@@ -1,0 +1,52 @@
+// Joining many paths inside one folder.
+part of purepath
+
+// `join_inside` goes over the whole folder on each call, even to refuse a short path. This keeps
+// what it would work out, so that each path costs only its own size.
+type Base { path: PurePath, resolved: List<Text>, problem: Problem? }
+
+fn Base.new(path: PurePath) -> Base {
+  Base { path, resolved: path.simplify().components, problem: path.first_problem(path.dialect) }
+}
+
+// Returns the names that `join_inside` puts after the base, or fails as it does.
+fn Base.names_below(self, other: PurePath) -> List<Text> fails NotInside {
+  next = other.convert(@path.dialect) catch e {
+    match e {
+      :component(problem) => fail :component(problem)
+      :root(_) => fail :different_root
+    }
+  }
+
+  goes_on = continues(@path.root, next.root)
+  way_in = if goes_on { 0 } else { @way_in(next) }
+  below = steps.resolve(next.components[way_in..], false)
+  if below.first() is some("..") { fail :escapes }
+
+  // The base's components come first in a path that goes on from it.
+  if goes_on and @problem is some(problem) { fail :component(problem) }
+  if next.first_problem(@path.dialect) is some(problem) { fail :component(problem) }
+  if @problem is some(problem) { fail :component(problem) }
+  below
+}
+
+// Returns how many components it takes to reach the base, for a path that doesn't go on from it.
+fn Base.way_in(self, other: PurePath) -> Size fails NotInside {
+  from_top = roots.is_top(@path.root)
+  has_same_root = if other.root is :current_drive {
+    from_top
+  } else {
+    roots.are_same(other.root, @path.root)
+  }
+
+  if not has_same_root { fail :different_root }
+  if steps.starts_with(@path.dialect, other.components, @path.components) {
+    return @path.components.size
+  }
+
+  steps.arrival(@path.dialect, other.components, @resolved, from_top) else fail :outside
+}
+
+fn Base.with_names(self, below: [Text]) -> PurePath {
+  PurePath { ..@path, components: @path.components + below }
+}
