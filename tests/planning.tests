@@ -216,3 +216,19 @@ test "a flaw deep in the target is only looked for once" {
   expect target.plan(List.filled(50_000, file("b")))
     .all(verdict => verdict is :refused(:not_inside(:component(_))))
 }
+
+test "a million files and one that's 100,000 folders deep are quick to plan" {
+  set_time_limit(120s)
+  million = List.filled_by(1_000_000, i => file("d{i / 1000}/f{i % 1000}"))
+  deep = "a/".repeat(100_000) + "f"
+  verdicts = windows(`C:\out`).plan(million + files(["D0/F0", deep]))
+  expect accepts_all(verdicts[..1_000_000])
+  expect verdicts[1_000_000..]
+    == [clash(:same_file, 0, windows(`C:\out\d0\f0`)), :accepted(windows(`C:\out\` + deep))]
+}
+
+test "a large entry doesn't slow the short ones that meet it" {
+  large = each("a/".repeat(200_000), "a".repeat(4_000_000), "a" + "\u{301}\u{316}".repeat(100_000))
+  entries = [file("top/" + large)] + List.filled(50_000, folder("TOP"))
+  expect accepts_all(posix("/out").plan(entries, is_loose: true))
+}
