@@ -1,5 +1,7 @@
 // An error's text is safe to print, though it quotes a path that isn't trusted.
-import purepath { ConvertError, Flaw, NotInside, ParseError, Problem, Share, parse }
+import purepath {
+  Clash, ConvertError, Flaw, LongName, NotInside, ParseError, Problem, Refusal, Share, parse,
+}
 import ./samples { posix, windows }
 
 test "a refused name can't forge the message that refuses it" {
@@ -62,6 +64,13 @@ fn expect_quoted(name: Str) {
     == "a verbatim path can't have the component \"{quoted}\""
   expect "{ConvertError.root(:share(Share { server: name, name }))}"
     == "the other dialect has no root that means the same as \\\\{quoted}\\{quoted}\\"
+  expect "{Refusal.not_inside(:component(problem))}" == "{problem}"
+  expect "{Refusal.name_too_long(LongName { name, length: 2, limit: 1 })}"
+    == "the name \"{quoted}\" has length 2, and the limit is 1"
+
+  path = posix("/" + name)
+  expect "{Refusal.clash(Clash { kind: :same_file, position: 0, path })}"
+    == "the path is the same file as entry 0, \"{path.text().char_list().map(shown).join("")}\""
 }
 
 test "every error escapes just the listed characters of any name" (name: Text) {
