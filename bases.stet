@@ -4,6 +4,8 @@ part of purepath
 // `join_inside` goes over the whole folder on each call, even to refuse a short path. This keeps
 // what it would work out, so that each path costs only its own size.
 type Base { path: PurePath, resolved: List<Text>, problem: Problem? }
+  claim @resolved == steps.resolved(@path.components, roots.is_top(@path.root))
+  claim @problem == @path.first_problem(@path.dialect)
 
 fn Base.new(path: PurePath) -> Base {
   Base { path, resolved: path.simplify().components, problem: path.first_problem(path.dialect) }
@@ -11,6 +13,15 @@ fn Base.new(path: PurePath) -> Base {
 
 // Returns the names that `join_inside` puts after the base, or fails as it does.
 fn Base.names_below(self, other: PurePath) -> List<Text> fails NotInside {
+  claim if @path.join_inside(other) returns joined {
+    succeeds and joined.components == @path.components + result
+  }
+
+  claim if @path.join_inside(other) fails reason { fails reason }
+  claim if succeeds {
+    are_plain(@path.dialect, result) and has_no_flaw(@path.dialect, @path.components)
+  }
+
   next = other.convert(@path.dialect) catch e {
     match e {
       :component(problem) => fail :component(problem)
@@ -21,6 +32,7 @@ fn Base.names_below(self, other: PurePath) -> List<Text> fails NotInside {
   goes_on = continues(@path.root, next.root)
   way_in = if goes_on { 0 } else { @way_in(next) }
   below = steps.resolve(next.components[way_in..], false)
+  proof steps.climbing_shows_first(next.components[way_in..])
   if below.first() is some("..") { fail :escapes }
 
   // The base's components come first in a path that goes on from it.
@@ -48,5 +60,14 @@ fn Base.way_in(self, other: PurePath) -> Size fails NotInside {
 }
 
 fn Base.with_names(self, below: [Text]) -> PurePath {
+  proved require are_plain(@path.dialect, below)
+
   PurePath { ..@path, components: @path.components + below }
+}
+
+// Whether each of these is a name that leads one level down, and has no flaw.
+spec fn are_plain(dialect: Dialect, below: [Text]) -> Bool {
+  every name in below {
+    is_one_component(dialect, name) and name != ".." and names.flaw_in(dialect, name) is none
+  }
 }

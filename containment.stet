@@ -78,6 +78,10 @@ pub fn PurePath.relative_to(self, base: PurePath) -> PurePath fails NotInside {
     fails :outside
   }
 
+  claim if fails :component(problem) {
+    first_flawed(@dialect, @components + base.components) == problem.component
+  }
+
   if @dialect != base.dialect { fail :different_dialect }
   if not roots.are_same(@root, base.root) { fail :different_root }
   way_in = @arrival_at(base) else fail :outside
@@ -185,6 +189,10 @@ pub fn PurePath.join_inside(self, other: PurePath) -> PurePath fails NotInside {
     }
   }
 
+  claim if goes_on and converts and fails :component(problem) {
+    first_flawed(@dialect, @components + other.components) == problem.component
+  }
+
   // A path that starts somewhere else gets the verdict of `relative_to`.
   claim if other.dialect == @dialect and not goes_on {
     if placed.relative_to(self) returns below {
@@ -278,6 +286,11 @@ spec fn way_into(base: PurePath, path: PurePath) -> Int? {
 
 spec fn has_no_flaw(dialect: Dialect, components: [Text]) -> Bool {
   every component in components { names.flaw_in(dialect, component) is none }
+}
+
+spec fn first_flawed(dialect: Dialect, components: [Text]) -> Text? {
+  at = try components.find_where(component => names.flaw_in(dialect, component) is not none)
+  components[at]
 }
 
 // Whether the problem names one of the components, and a flaw that it has in the dialect.

@@ -75,6 +75,12 @@ pub fn PurePath.convert(self, target: Dialect) -> PurePath fails ConvertError {
 }
 
 fn PurePath.first_problem(self, dialect: Dialect) -> Problem? {
+  claim match result {
+    none => has_no_flaw(dialect, @components)
+    some(problem) => is_problem_in(dialect, @components, problem)
+      and first_flawed(dialect, @components) == problem.component
+  }
+
   for component in @components {
     if problem_with(dialect, component) is some(problem) { return problem }
   }

@@ -34,6 +34,9 @@ pub type Refusal =
 
 Refusal is Shown {
   fn text(self) -> Text {
+    claim escaping.is_safe(result)
+    claim if self is :not_inside(reason) { result == reason.text() }
+
     match self {
       :not_inside(reason) => "{reason}"
       :file_at_target => "the path is the target folder itself, so it can't be a file"
@@ -49,6 +52,8 @@ pub data LongName { name: Text, length: Int, limit: Size }
 
 LongName is Shown {
   fn text(self) -> Text {
+    claim escaping.is_safe(result)
+
     escaping.escape("the name \"{@name}\" has length {@length}, and the limit is {@limit}")
   }
 }
@@ -56,7 +61,11 @@ LongName is Shown {
 pub data LongPath { length: Int, limit: Size }
 
 LongPath is Shown {
-  fn text(self) -> Text { "the path has length {@length}, and the limit is {@limit}" }
+  fn text(self) -> Text {
+    claim escaping.is_safe(result)
+
+    escaping.escape("the path has length {@length}, and the limit is {@limit}")
+  }
 }
 
 // The earliest accepted entry that's in the way: its position in the list, from 0, and its path.
@@ -69,6 +78,8 @@ pub type ClashKind =
 
 Clash is Shown {
   fn text(self) -> Text {
+    claim escaping.is_safe(result)
+
     earlier = "entry {@position}, \"{@path}\""
     message = match @kind {
       :same_file => "the path is the same file as {earlier}"
