@@ -3,12 +3,28 @@ part of purepath
 
 // `join_inside` goes over the whole folder on each call, even to refuse a short path. This keeps
 // what it would work out, so that each path costs only its own size.
-type Base { path: PurePath, resolved: List<Text>, problem: Problem? }
+type Base {
+  path: PurePath,
+  resolved: List<Text>,
+  problem: Problem?,
+  length: Size,
+  prefix_length: Size,  // This much of a longer path's text comes before the names below the base.
+}
   claim @resolved == steps.resolved(@path.components, roots.is_top(@path.root))
   claim @problem == @path.first_problem(@path.dialect)
+  claim @length == length_of(@path.dialect, spelling_of(@path))
+  claim is_utf8(prefix_of(@path)) and @prefix_length == length_of(@path.dialect, prefix_of(@path))
 
 fn Base.new(path: PurePath) -> Base {
-  Base { path, resolved: path.simplify().components, problem: path.first_problem(path.dialect) }
+  claim result.path == path
+
+  Base {
+    path,
+    resolved: path.simplify().components,
+    problem: path.first_problem(path.dialect),
+    length: length_in(path.dialect, path.text()),
+    prefix_length: length_in(path.dialect, prefix_for_names(path)),
+  }
 }
 
 // Returns the names that `join_inside` puts after the base, or fails as it does.
@@ -62,7 +78,20 @@ fn Base.way_in(self, other: PurePath) -> Size fails NotInside {
 fn Base.with_names(self, below: [Text]) -> PurePath {
   proved require are_plain(@path.dialect, below)
 
+  claim is_below(@path, below, result)
+  claim spelling_of(result) == spelling_below(@path, below) by {
+    spelling_extends(@path, below, result)
+  }
+
   PurePath { ..@path, components: @path.components + below }
+}
+
+// Whether the path is written as the folder and then these names.
+spec fn is_below(folder: PurePath, below: [Text], path: PurePath) -> Bool {
+  path.dialect == folder.dialect
+    and path.root == folder.root
+    and path.is_verbatim == folder.is_verbatim
+    and path.components == folder.components + below
 }
 
 // Whether each of these is a name that leads one level down, and has no flaw.

@@ -1,48 +1,47 @@
 // Holding the paths in a plan to the caller's limits on length.
 part of purepath
 
-// These limits are for the paths under one target, whose text is only measured once.
-type Limits {
-  dialect: Dialect,
-  longest_name: Size?,
-  longest_path: Size?,
-  target_length: Size,
-  prefix_length: Size,  // This much comes before the first name below the target.
-}
+data Limits { longest_name: Size?, longest_path: Size? }
 
-fn Limits.new(target: PurePath, longest_name: Size?, longest_path: Size?) -> Limits {
-  target_length = length_in(target.dialect, target.text())
-  prefix_length = if not target.components.is_empty() {
-    length_in(target.dialect, target.text() + usual_separator(target.dialect))
-  } else if target.root is :relative {
-    0
-  } else {
-    target_length
-  }
+// Fails if the path that has these names below the base is too long, or one of them is.
+fn Limits.check(self, base: Base, below: [Text]) fails Refusal {
+  claim succeeds == @allow(base.path, below)
+  claim if fails refusal { @are_broken_as(base.path, below, refusal) }
 
-  Limits { dialect: target.dialect, longest_name, longest_path, target_length, prefix_length }
-}
-
-// Fails if the path that has these names below the target is too long, or one of them is.
-fn Limits.check(self, below: [Text]) fails Refusal {
+  dialect = base.path.dialect
   if @longest_name is some(limit) {
-    if below.first_where(name => length_in(@dialect, name) > limit) is some(name) {
-      fail :name_too_long(LongName { name, length: length_in(@dialect, name), limit })
+    if below.first_where(name => length_in(dialect, name) > limit) is some(name) {
+      fail :name_too_long(LongName { name, length: length_in(dialect, name), limit })
     }
   }
 
   if @longest_path is some(limit) {
-    length = @path_length(below)
+    length = base.length_with(below)
     if length > limit { fail :path_too_long(LongPath { length, limit }) }
   }
 }
 
-fn Limits.path_length(self, below: [Text]) -> Int {
-  if below.is_empty() { return @target_length }
-  @prefix_length + length_in(@dialect, below.join(usual_separator(@dialect)))
+// Returns the length of the path that has these names below the base, without building it.
+fn Base.length_with(self, below: [Text]) -> Int {
+  claim result == length_of(@path.dialect, spelling_below(@path, below))
+
+  if below.is_empty() { return @length }
+  joined = below.join(usual_separator(@path.dialect))
+  proof utf16_join(prefix_of(@path), joined)
+  @prefix_length + length_in(@path.dialect, joined)
+}
+
+// Returns the text that comes before the first name below a folder.
+fn prefix_for_names(folder: PurePath) -> Text {
+  claim result == prefix_of(folder)
+
+  if not folder.components.is_empty() { return folder.text() + usual_separator(folder.dialect) }
+  if folder.root is :relative { "" } else { folder.text() }
 }
 
 fn length_in(dialect: Dialect, text: Str) -> Size {
+  claim result == length_of(dialect, text)
+
   match dialect {
     :posix => text.size
     :windows => text.utf16_size()
@@ -52,4 +51,49 @@ fn length_in(dialect: Dialect, text: Str) -> Size {
 table usual_separator(dialect: Dialect) -> Str {
   :posix   => "/"
   :windows => `\`
+}
+
+// The rest of this file is for the claims. Keep it apart from the code above.
+spec fn Limits.allow(self, target: PurePath, below: [Text]) -> Bool {
+  @first_long_name(target.dialect, below) is none
+    and not is_over(@longest_path, length_of(target.dialect, spelling_below(target, below)))
+}
+
+spec fn Limits.are_broken_as(self, target: PurePath, below: [Text], refusal: Refusal) -> Bool {
+  if @first_long_name(target.dialect, below) is some(at) {
+    refusal is :name_too_long(long)
+      and long.name == below[at]
+      and long.length == length_of(target.dialect, below[at])
+      and long.limit == @longest_name
+  } else {
+    refusal is :path_too_long(long)
+      and long.length == length_of(target.dialect, spelling_below(target, below))
+      and long.limit == @longest_path
+  }
+}
+
+spec fn Limits.first_long_name(self, dialect: Dialect, below: [Text]) -> Int? {
+  below.find_where(name => is_over(@longest_name, length_of(dialect, name)))
+}
+
+spec fn is_over(limit: Size?, length: Int) -> Bool { limit is some(most) and length > most }
+
+spec fn length_of(dialect: Dialect, text: [u8]) -> Int {
+  if dialect is :windows { utf16_of_utf8(text).size } else { text.size }
+}
+
+// `Base.with_names` claims that this is the text of the path that it returns.
+spec fn spelling_below(folder: PurePath, below: [Text]) -> [u8] {
+  if below.size == 0 { return spelling_of(folder) }
+  prefix_of(folder) + below.join([spellings.usual_separator(folder.dialect)])
+}
+
+spec fn prefix_of(folder: PurePath) -> [u8] {
+  if folder.components.size > 0 {
+    spelling_of(folder) + [spellings.usual_separator(folder.dialect)]
+  } else if folder.root is :relative {
+    []
+  } else {
+    spelling_of(folder)
+  }
 }

@@ -17,7 +17,7 @@ pub fn PurePath.plan(
   var planner = Planner {
     target: Base.new(self),
     matching: matching.for_target(@dialect, is_loose),
-    limits: Limits.new(self, longest_name, longest_path),
+    limits: Limits { longest_name, longest_path },
   }
 
   var verdicts = List<Verdict>()
@@ -62,7 +62,7 @@ fn Planner.place(self, entry: Entry) -> Occupant fails Refusal {
   if written.kind is :file and written.names.is_empty() { fail :file_at_target }
 
   (spelled, obstacle) = @fit(written)
-  @limits.check(spelled.names)
+  @limits.check(@target, spelled.names)
   if obstacle is some((kind, position)) {
     fail :clash(Clash { kind, position, path: @target.with_names(@earlier[position].names) })
   }

@@ -3,7 +3,15 @@
 
 pub module
 
-part bases, containment, converting, joining, lengths, planning, verdicts, proofs/round_trip
+part bases
+part containment
+part converting
+part joining
+part lengths
+part planning
+part verdicts
+part proofs/longer_paths
+part proofs/round_trip
 
 // Paths come from outside, so no text may cause a panic.
 must not panic
