@@ -14,6 +14,17 @@ pub fn PurePath.plan(
   longest_name: Size? = none,
   longest_path: Size? = none,
 ) -> List<Verdict> {
+  spec rules = rules_for(self, is_loose, longest_name, longest_path)
+
+  claim result.size == entries.size
+  claim every i in 0..entries.size {
+    rules.give(occupants(self, entries[..i], result[..i]), entries[i], result[i])
+  }
+
+  // These two are about the harm that a plan is there to prevent.
+  claim rules.keep_files_apart(entries, result)
+  claim every verdict in result { rules.is_safe_to_follow(verdict) }
+
   var planner = Planner {
     target: Base.new(self),
     matching: matching.for_target(@dialect, is_loose),
@@ -21,8 +32,19 @@ pub fn PurePath.plan(
   }
 
   var verdicts = List<Verdict>()
-  for entry in entries { verdicts.push(planner.decide(entry)) }
+  for at, entry in entries {
+    invariant verdicts.size == at and planner.rules() == rules
+    invariant planner.earlier == occupants(self, entries[..at], verdicts)
+    invariant every i in 0..at {
+      rules.give(occupants(self, entries[..i], verdicts[..i]), entries[i], verdicts[i])
+    }
 
+    invariant every verdict in verdicts { rules.is_safe_to_follow(verdict) }
+
+    verdicts.push(planner.decide(entry))
+  }
+
+  proof files_are_apart(planner, entries, verdicts)
   verdicts
 }
 
@@ -33,12 +55,22 @@ type Planner {
   earlier: List<Occupant> = [],  // There's one for each entry so far.
   taken: Places = Places.new(),
 }
+  claim every occupant in @earlier { is_sound(@target.path.dialect, occupant) }
+  claim @taken.ways.size == @earlier.size
+  claim every i in 0..@earlier.size { are_keys(@matching, @taken.ways[i], @earlier[i].names) }
+  claim every i in 0..@earlier.size {
+    every j in 0..@earlier.size { i == j or get_along(@matching, @earlier[i], @earlier[j]) }
+  }
 
 // An entry, by its names below the target.
 data Occupant { kind: EntryKind, names: List<Text> }
 
 // Gives the next entry its verdict, and remembers what it takes.
 fn Planner.decide(edit self, entry: Entry) -> Verdict {
+  claim @rules() == (old self).rules() and @rules().give(old @earlier, entry, result)
+  claim @earlier == old @earlier + [occupant_for(@target.path, entry.kind, result)]
+  claim @rules().is_safe_to_follow(result)
+
   occupant = @place(entry) catch refusal {
     // A refused entry takes and needs nothing, just as if it had listed the target itself.
     @remember(Occupant { kind: :folder, names: [] })
@@ -46,17 +78,40 @@ fn Planner.decide(edit self, entry: Entry) -> Verdict {
   }
 
   path = @target.with_names(occupant.names)
+  proof plain_names_are_safe(@rules(), occupant.names, path)
   @remember(occupant)
   :accepted(path)
 }
 
 fn Planner.remember(edit self, take occupant: Occupant) {
+  proved require is_sound(@target.path.dialect, occupant)
+  proved require every other in @earlier { get_along(@matching, occupant, other) }
+
+  claim @earlier == old @earlier + [old occupant]
+
   @taken.add(@earlier.size, @matching.keys(occupant.names))
   @earlier.push(occupant)
 }
 
 // Returns where an entry would go, after those that came before it.
 fn Planner.place(self, entry: Entry) -> Occupant fails Refusal {
+  claim if fails refusal { @rules().give(@earlier, entry, :refused(refusal)) }
+  claim if succeeds {
+    every path: PurePath {
+      if is_below(@target.path, result.names, path) {
+        @rules().give(@earlier, entry, :accepted(path))
+      }
+    }
+  }
+
+  claim if succeeds {
+    result.kind == entry.kind and is_sound(@target.path.dialect, result)
+  }
+
+  claim if succeeds {
+    every other in @earlier { get_along(@matching, result, other) }
+  }
+
   below = @target.names_below(entry.path) catch reason { fail :not_inside(reason) }
   written = Occupant { kind: entry.kind, names: below }
   if written.kind is :file and written.names.is_empty() { fail :file_at_target }
@@ -72,6 +127,22 @@ fn Planner.place(self, entry: Entry) -> Occupant fails Refusal {
 
 // Returns an entry with its folders spelled as they first were, and its earliest clash, if any.
 fn Planner.fit(self, written: Occupant) -> (Occupant, (ClashKind, Size)?) {
+  spec first = first_clash(@matching, @earlier, written.kind, written.names)
+
+  proved require is_sound(@target.path.dialect, written)
+
+  claim result.0.kind == written.kind and is_sound(@target.path.dialect, result.0)
+  claim result.0.names == respelled(@matching, @earlier, written.kind, written.names)
+  claim match result.1 {
+    none => first is none
+    some((kind, position)) => first == position
+      and clash_with(@matching, written.kind, written.names, @earlier[position]) == kind
+  }
+
+  claim if result.1 is none {
+    every other in @earlier { get_along(@matching, result.0, other) }
+  }
+
   Overlap { position, depth } =
     @taken.longest_overlap(@matching.keys(written.names)) else return (written, none)
   nearest = @earlier[position]
@@ -99,4 +170,23 @@ table clash_kind(later: EntryKind, earlier: EntryKind) -> ClashKind? {
   :file   | :folder => :file_on_folder
   :folder | :file   => :folder_on_file
   :folder | :folder => none
+}
+
+spec fn Planner.rules(self) -> Rules {
+  Rules { target: @target.path, matching: @matching, limits: @limits }
+}
+
+spec fn is_sound(dialect: Dialect, occupant: Occupant) -> Bool {
+  are_plain(dialect, occupant.names) and (occupant.kind is :folder or occupant.names.size > 0)
+}
+
+spec fn are_keys(rule: Matching, way: [Text], below: [Text]) -> Bool {
+  way.size == below.size and every i in 0..way.size { way[i] == key_of(rule, below[i]) }
+}
+
+// Whether two entries don't clash, and spell each folder that they share alike.
+spec fn get_along(rule: Matching, a: Occupant, b: Occupant) -> Bool {
+  clash_with(rule, a.kind, a.names, b) is none and every at in 0..a.names.size {
+    if meet(rule, a.names, b.names, at + 1) { a.names[at] == b.names[at] }
+  }
 }

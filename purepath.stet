@@ -9,15 +9,17 @@ part converting
 part joining
 part lengths
 part planning
+part rulings
 part verdicts
 part proofs/longer_paths
 part proofs/round_trip
+part proofs/safe_plans
 
 // Paths come from outside, so no text may cause a panic.
 must not panic
 
 import ./escaping
-import ./matching { Matching }
+import ./matching { Matching, key_of }
 import ./names
 import ./places { Overlap, Places }
 import ./roots

@@ -1,0 +1,146 @@
+// The rules of a plan, for its claims. None of this is compiled. Keep it apart from planning.stet,
+// so that one slip can't change both.
+part of purepath
+
+data Rules { target: PurePath, matching: Matching, limits: Limits }
+
+spec fn rules_for(
+  target: PurePath,
+  is_loose: Bool,
+  longest_name: Size?,
+  longest_path: Size?,
+) -> Rules {
+  rule: Matching = if target.dialect is :windows {
+    :simple_case
+  } else if is_loose {
+    :loose
+  } else {
+    :exact
+  }
+
+  Rules { target, matching: rule, limits: Limits { longest_name, longest_path } }
+}
+
+// Whether no accepted file has another accepted path at its place, or below it.
+spec fn Rules.keep_files_apart(self, entries: [Entry], verdicts: [Verdict]) -> Bool {
+  verdicts.size == entries.size and every i in 0..entries.size {
+    every j in 0..entries.size {
+      if i != j
+          and entries[i].kind is :file
+          and verdicts[i] is :accepted(file)
+          and verdicts[j] is :accepted(other) {
+        not meet(@matching, file.components, other.components, file.components.size)
+      }
+    }
+  }
+}
+
+// Whether the path, if the verdict has one, is inside the target, has no flaw and is within the
+// limits.
+spec fn Rules.is_safe_to_follow(self, verdict: Verdict) -> Bool {
+  :accepted(path) = verdict else return true
+  path.is_inside(@target)
+    and path.components.starts_with(@target.components)
+    and has_no_flaw(path.dialect, path.components)
+    and not is_over(@limits.longest_path, length_of(path.dialect, spelling_of(path)))
+    and every name in path.components[@target.components.size..] {
+      not is_over(@limits.longest_name, length_of(path.dialect, name))
+    }
+}
+
+// Whether this is the verdict that's due to an entry, after the earlier ones.
+spec fn Rules.give(self, earlier: [Occupant], entry: Entry, verdict: Verdict) -> Bool {
+  joined = @target.join_inside(entry.path) catch reason {
+    return verdict is :refused(:not_inside(given)) and given == reason
+  }
+
+  @give_inside(earlier, entry.kind, joined.components[@target.components.size..], verdict)
+}
+
+// The same, for an entry whose join puts these names below the target.
+spec fn Rules.give_inside(
+  self,
+  earlier: [Occupant],
+  kind: EntryKind,
+  written: [Text],
+  verdict: Verdict,
+) -> Bool {
+  below = respelled(@matching, earlier, kind, written)
+  if kind is :file and written.size == 0 {
+    verdict is :refused(:file_at_target)
+  } else if not @limits.allow(@target, below) {
+    verdict is :refused(refusal) and @limits.are_broken_as(@target, below, refusal)
+  } else if first_clash(@matching, earlier, kind, written) is some(position) {
+    verdict is :refused(:clash(clash))
+      and clash.position == position
+      and clash.kind == clash_with(@matching, kind, written, earlier[position])
+      and is_below(@target, earlier[position].names, clash.path)
+  } else {
+    verdict is :accepted(path) and is_below(@target, below, path)
+  }
+}
+
+// Spells each of an entry's folders as the first entry that listed or needed it did.
+spec fn respelled(rule: Matching, earlier: [Occupant], kind: EntryKind, written: [Text]) -> [Text] {
+  range_list(0, written.size).map(at => spelling_at(rule, earlier, kind, written, at))
+}
+
+spec fn spelling_at(
+  rule: Matching,
+  earlier: [Occupant],
+  kind: EntryKind,
+  written: [Text],
+  at: Int,
+) -> Text {
+  if not 0 <= at < written.size { return "" }
+  first = earlier.find_where(other => shares_folder(rule, kind, written, other, at + 1))
+    else return written[at]
+  earlier[first].names[at]
+}
+
+spec fn shares_folder(
+  rule: Matching,
+  kind: EntryKind,
+  way: [Text],
+  other: Occupant,
+  depth: Int,
+) -> Bool {
+  meet(rule, way, other.names, depth)
+    and (depth < way.size or kind is :folder)
+    and (depth < other.names.size or other.kind is :folder)
+}
+
+spec fn first_clash(rule: Matching, earlier: [Occupant], kind: EntryKind, way: [Text]) -> Int? {
+  earlier.find_where(other => clash_with(rule, kind, way, other) is not none)
+}
+
+spec fn clash_with(rule: Matching, kind: EntryKind, way: [Text], other: Occupant) -> ClashKind? {
+  if kind is :file and meet(rule, way, other.names, way.size) {
+    if other.kind is :file and other.names.size == way.size { :same_file } else { :file_on_folder }
+  } else if other.kind is :file and meet(rule, way, other.names, other.names.size) {
+    :folder_on_file
+  } else {
+    none
+  }
+}
+
+// Whether two lists of names are in the same place, `depth` names down.
+spec fn meet(rule: Matching, a: [Text], b: [Text], depth: Int) -> Bool {
+  depth <= a.size
+    and depth <= b.size
+    and every i in 0..depth { key_of(rule, a[i]) == key_of(rule, b[i]) }
+}
+
+// Returns what each entry occupies, given its verdict.
+spec fn occupants(target: PurePath, entries: [Entry], verdicts: [Verdict]) -> [Occupant] {
+  range_list(0, min(entries.size, verdicts.size))
+    .map(i => occupant_for(target, entries[i].kind, verdicts[i]))
+}
+
+spec fn occupant_for(target: PurePath, kind: EntryKind, verdict: Verdict) -> Occupant {
+  if verdict is :accepted(path) and path.components.size >= target.components.size {
+    Occupant { kind, names: path.components[target.components.size..] }
+  } else {
+    Occupant { kind: :folder, names: [] }
+  }
+}
