@@ -57,7 +57,20 @@ spec fn Rules.give(self, earlier: [Occupant], entry: Entry, verdict: Verdict) ->
   @give_inside(earlier, entry.kind, joined.components[@target.components.size..], verdict)
 }
 
-// The same, for an entry whose join puts these names below the target.
+// Only one verdict is ever due, and `give` doesn't see the later entries, so they can't change it.
+pub proof fn one_verdict_is_due(
+  rules: Rules,
+  earlier: [Occupant],
+  entry: Entry,
+  a: Verdict,
+  b: Verdict,
+) {
+  require rules.give(earlier, entry, a), rules.give(earlier, entry, b)
+
+  claim a == b
+}
+
+// This is `give` for an entry whose join puts these names below the target.
 spec fn Rules.give_inside(
   self,
   earlier: [Occupant],
