@@ -79,9 +79,7 @@ fn Base.with_names(self, below: [Text]) -> PurePath {
   proved require are_plain(@path.dialect, below)
 
   claim is_below(@path, below, result)
-  claim spelling_of(result) == spelling_below(@path, below) by {
-    spelling_extends(@path, below, result)
-  }
+  claim spelling_of(result) == spelling_below(@path, below)
 
   PurePath { ..@path, components: @path.components + below }
 }

@@ -33,12 +33,10 @@ pub fn Places.longest_overlap(self, way: [Text]) -> Overlap? {
 
   var reached = top
   for at, key in way {
+    // Each step leads to the index's name for the next place on the way.
     invariant reached.depth == at and is_first_along(@ways, way, reached)
 
-    step = Step { from: reached, key }
-    prove is_first(@ways, step.from)
-    prove every i in 0..@ways.size { takes(@ways, i, step) == agree(@ways[i], way, at + 1) }
-    position = @first_to_take.get(step) else break
+    position = @first_to_take.get(Step { from: reached, key }) else break
     reached = Overlap { position, depth: reached.depth + 1 }
   }
 

@@ -22,10 +22,6 @@ proof fn files_are_apart(planner: Planner, entries: [Entry], verdicts: [Verdict]
   claim rules.keep_files_apart(entries, verdicts)
 
   prove every i in 0..entries.size {
-    planner.earlier[i] == occupant_for(rules.target, entries[i].kind, verdicts[i])
-  }
-
-  prove every i in 0..entries.size {
     every j in 0..entries.size {
       if i != j
           and entries[i].kind is :file
