@@ -45,8 +45,8 @@ None.
 - A name that Windows would take for a root is printed after `.\`, as in `.\C:\a`.
 - Joining `C:b` goes on from a base on drive C, and replaces any other, including one that has no
   drive. Joining `\b` keeps the base's drive or share.
-- A path that leaves the base and comes back escapes, as `/data/../data/x` does from `/data`. So does
-  `/../x` from `/`.
+- A path that leaves the base and comes back escapes, as `/data/../data/x` does from `/data`. So
+  does `/../x` from `/`.
 - Containment on Windows matches only A to Z across case, so `C:\É\x` is outside `C:\é`.
 - A relative path is never inside an absolute base. `join_inside` is the call that starts it there.
 - A path isn't inside a base that only the current folder's name would connect it with, so `a` is
@@ -62,8 +62,9 @@ None.
 - Under a Windows target, names match if Unicode's simple case folding makes them equal. Under a
   POSIX target they must be identical, or with loose matching be a canonical caseless match. Loose
   matching changes nothing on Windows, and containment keeps its own rule on case in both dialects.
-- The earlier entry wins. An accepted entry takes its place, and needs each folder on the way down to
-  it. A name that a parent step cancels needs nothing, and a refused entry takes and needs nothing.
+- The earlier entry wins. An accepted entry takes its place, and needs each folder on the way down
+  to it. A name that a parent step cancels needs nothing, and a refused entry takes and needs
+  nothing.
 - Folders in one place with matching names are one folder, which may be listed any number of times.
   Later paths spell it as the first accepted entry that listed or needed it did.
 - Lengths count UTF-16 units on Windows and UTF-8 bytes on POSIX, and exactly the limit is allowed.
@@ -71,9 +72,9 @@ None.
   `\\?\`, so it can refuse even the folder `.`.
 - Lengths are those of the path as it would be returned. For an entry that clashes, that has the
   earlier spelling of each folder that it shares, and its own from the name that clashes onward.
-- An entry gets the first refusal that applies: joining it inside the target fails, it's a file at the
-  target itself, a name is too long, the path is too long, or it clashes with an accepted entry.
+- An entry gets the first refusal that applies: joining it inside the target fails, it's a file at
+  the target itself, a name is too long, the path is too long, or it clashes with an accepted entry.
 - A clash names the earliest accepted entry that it clashes with, by its position among all of the
-  entries, from 0, and the path that it was given.
-- A plan's time grows in step with the size of the paths given and returned. So a long target is paid
-  for once, and again only by an entry whose verdict has a path.
+  entries, from 0, and carries that entry's accepted path.
+- A plan's time grows in step with the size of the paths given and returned. So a long target is
+  paid for once, and again only by a verdict that carries some of it.

@@ -1,8 +1,9 @@
 # purepath
 
 A Stet package for paths that were written for another system. It parses, joins, simplifies and
-converts POSIX and Windows paths, and checks that one stays under a folder. It works on text alone,
-so it needs no permissions, and the answers are the same on any machine.
+converts POSIX and Windows paths, checks that one stays under a folder, and plans where a whole list
+of them goes. It works on text alone, so it needs no permissions, and the answers are the same on
+any machine.
 
 Add it with `stet add DIR you/purepath`, where DIR is this folder.
 
@@ -53,6 +54,7 @@ demo/main.stet is a program that uses it to plan the unpacking of an archive.
 | `path.is_inside(base)` | Says whether `relative_to` succeeds. A folder is inside itself. |
 | `base.join_inside(path)` | Joins, and fails with a `NotInside` unless the result stays under `base`. |
 | `path.rebase(from, to)` | Moves a path from under one folder to under another, in either dialect. |
+| `target.plan(entries)` | Returns a `Verdict` for each file or folder in a list: the path to write under `target`, or why it's refused. See below. |
 
 | Root | Dialect | Example | Absolute |
 |-|-|-|-|
@@ -67,22 +69,71 @@ Parsing drops `.` steps and repeated or trailing separators, and puts a drive's 
 case. It refuses an empty text, and a device path such as `\\.\pipe\x`. NOTES.md has the finer
 rules.
 
-**An error's text is safe to print,** and so is a problem's. Each character from U+0000 to U+001F,
-U+007F to U+009F, U+2028 to U+202E or U+2066 to U+2069, and each of the direction marks U+061C,
-U+200E and U+200F, is written with four upper-case hex digits, as in `<U+001B>`. Every other is left
-as it is. The name or root that an error carries as a value stays exact, and so does the text of a
-path, a root or a share, so take care in printing those. A name that really contains `<U+001B>` can
-only be told apart by that value.
+**An error's text is safe to print,** and so is a problem's or a refusal's. Each character from
+U+0000 to U+001F, U+007F to U+009F, U+2028 to U+202E or U+2066 to U+2069, and each of the direction
+marks U+061C, U+200E and U+200F, is written with four upper-case hex digits, as in `<U+001B>`. Every
+other is left as it is. The name, path or root that an error carries as a value stays exact, and so
+does the text of a path, a root, a share, an entry or an accepted verdict, so take care in printing
+those. A name that really contains `<U+001B>` can only be told apart by that value.
 
 **Give `join_inside` a path that you don't trust just as it was parsed.** Simplifying it first can
 cancel a flaw: `1:\..\a` is refused, but it simplifies to `a`, which isn't.
 
-**Text can't show what's on a disk.** A symbolic link under the base can still lead out of it, and
-a link or a short name such as `PROGRA~1` can lead into it. So use `is_inside` to allow a path, and
-don't take `false` as proof that it's somewhere else. Windows names are matched in any ASCII case, so
-in a folder that tells cases apart, as under `\\wsl$`, `DATA\x` still counts as inside `data`. What
-`join_inside` returns is spelled as the base is, so it's safe from that. Paths are converted one at
-a time, so `a` and `A` both convert, though Windows would keep them in one file.
+**Text can't show what's on a disk.** A symbolic link under the base can still lead out of it, and a
+link or a short name such as `PROGRA~1` can lead into it. So use `is_inside` to allow a path, and
+don't take `false` as proof that it's somewhere else. Windows names are matched in any ASCII case,
+so in a folder that tells cases apart, as under `\\wsl$`, `DATA\x` still counts as inside `data`.
+What `join_inside` returns is spelled as the base is, so it's safe from that. Paths are converted
+one at a time, so `a` and `A` both convert, though Windows would keep them in one file. `plan`
+catches that.
+
+## Planning a list
+
+Checking paths one at a time can lose a file, since two of them may be the same file where they're
+going. `plan` takes the whole list, and returns a verdict for each entry, in order.
+
+```stet
+test "a plan" {
+  out = parse(:windows, `C:\out`)
+  names = ["net/xt_MARK.h", "net/xt_mark.h", "NET/ipv4.h"]
+  entries = names.map(name => purepath.Entry { path: parse(:posix, name), kind: :file })
+  verdicts = out.plan(entries, longest_name: 255, longest_path: 259)
+
+  expect verdicts[0] is :accepted(path) and "{path}" == `C:\out\net\xt_MARK.h`
+  expect verdicts[1] is :refused(:clash(clash))
+    and clash.kind == :same_file
+    and "{clash}" == `the path is the same file as entry 0, "C:\out\net\xt_MARK.h"`
+
+  // A folder keeps its first spelling, so write to the path that you're given.
+  expect verdicts[2] is :accepted(path) and "{path}" == `C:\out\net\ipv4.h`
+}
+```
+
+The earlier entry wins. An accepted entry takes its place and needs each folder on the way to it,
+and a refused one takes nothing. An entry's `kind` is `:file` or `:folder`, and a folder can be
+listed any number of times.
+
+| Option | What it does |
+|-|-|
+| `is_loose: true` | Under a POSIX target, matches names by Unicode's canonical caseless match, as for a Mac. Otherwise they have to be identical. Under a Windows target they always match by Unicode's simple case folding. |
+| `longest_name: n` | Limits each name below the target. There's no limit by default. |
+| `longest_path: n` | Limits the whole text of a path. There's no limit by default. |
+
+Lengths count UTF-16 units on Windows and UTF-8 bytes on POSIX, in the path as it would be returned,
+and exactly the limit is allowed. An entry gets the first `Refusal` that applies:
+
+| Refusal | Why | What it carries |
+|-|-|-|
+| `:not_inside(reason)` | `join_inside` fails. | That error |
+| `:file_at_target` | It's a file that leads to the target itself. | |
+| `:name_too_long(long)` | A name is too long. | The first such `name`, its `length` and the `limit` |
+| `:path_too_long(long)` | The path is too long. | Its `length` and the `limit` |
+| `:clash(clash)` | An accepted entry is in the way. | The earliest such entry's `position` and `path`, and a `kind`: `:same_file`, `:file_on_folder` if that entry has or needs a folder here, or `:folder_on_file` if that entry is a file where this one is or needs a folder |
+
+**A plan can't see what's already on the disk, links or short names.** An accepted path may
+overwrite a file that was there before, or lead through a link. On Windows, `PROGRA~1` may open the
+folder that an earlier entry made as `Program Files`. Names are matched by Unicode 17's tables, and
+a volume's own may differ.
 
 ## What's proved
 
@@ -116,6 +167,8 @@ even if it has a flaw. Windows names are compared without regard to ASCII case.
 - `rebase` puts the names below `from` below `to`, unchanged. It fails just when `relative_to` does,
   or when one of those names or of `to`'s has a flaw in `to`'s dialect.
 - When one of these calls fails for a flaw, it names a component that really has that flaw.
+  `relative_to` names the path's first, or else the base's. For a path that converts and goes on
+  from the base, `join_inside` names the base's first, or else the path's.
 
 **Joining, converting and simplifying**
 - `join` fails just when converting the second path does. It follows NOTES.md's rules for `C:b` and
@@ -126,8 +179,17 @@ even if it has a flaw. Windows names are compared without regard to ASCII case.
 - A simplified path leads to the same place, and has `..` only at the start, and not after a root
   that's the top of a tree.
 
+**Plans**
+- No accepted file has another accepted path at its place or below it, with names matched by
+  Unicode's definitions.
+- Every accepted path is inside the target, has no flaw, and is within the limits.
+- Each entry gets exactly the verdict that the rules above give it: the path with each folder's
+  first spelling, or the first refusal that applies, with the values that it should carry. That
+  depends only on the entry and on those before it.
+
 **Errors**
-- The text of an error, a problem or a flaw never has one of the characters listed above.
+- The text of an error, a problem, a flaw or a refusal never has one of the characters listed above.
+  A refusal for a failed join reads just as that error does.
 - Escaping writes each of those as its code, and changes nothing else in a message. The wording that
   it's given is only tested.
 
@@ -139,11 +201,14 @@ disk, a clock or anything else on the machine.
 - How Windows text is read when it isn't spelled as `text()` would print it, as in `c:/a//b`, and
   which texts are refused and why. Short texts are compared with a model, apart from verbatim ones,
   which have examples.
-- Which flaw is reported for a name that has several, which component a failure names if several
-  have flaws, and the wording of the errors.
-- The speed of a containment check, on very long names and very deep paths.
-- The example above, which test/readme.sh runs in a new project, and that such a project can print
+- Which flaw is reported for a name that has several, which component a failed conversion names if
+  several have flaws, and the wording of the errors.
+- The speed of a containment check, on very long names and very deep paths, and that a plan's time
+  grows in step with the paths given and returned. A million files take about a second.
+- The examples above, which test/readme.sh runs in a new project, and that such a project can print
   each public type.
+
+Plans are also compared with a slow model. The proofs take Stet's Unicode tables as given.
 
 The Windows rules follow its documented behavior. Neither the proofs nor the models have been
 compared with Windows itself.
