@@ -1,7 +1,9 @@
 # Notes
 
 ## Open questions
-None.
+- With `keep_both`, which refusal is due to a file whose numbered name or path would be too long?
+  The ticket says only that it's "still refused". It keeps the refusal that it has with the option
+  off, as the same file, since its own name and path are within the limits.
 
 ## Rules that must always hold
 1. A path that's said to be under a folder really is, by whole components: `/data2` is never inside
@@ -23,6 +25,8 @@ None.
 10. Every path that a plan accepts is inside the target, has no flaw and is within the limits.
 11. A plan refuses an entry only for one of its five reasons, which is true of that entry. Later
     entries never change a verdict.
+12. A plan renames a file only if `keep_both` is on and an earlier accepted file has its place, and
+    only the number is added to its name. A renamed file counts as accepted in every other rule.
 
 ## Other rules
 - POSIX reads `//a` as `/a`, as Linux and macOS do.
@@ -76,5 +80,13 @@ None.
   the target itself, a name is too long, the path is too long, or it clashes with an accepted entry.
 - A clash names the earliest accepted entry that it clashes with, by its position among all of the
   entries, from 0, and carries that entry's accepted path.
+- With `keep_both`, a file that would be refused as the same file is renamed, unless its numbered
+  name or path is over a limit. A name is never shortened to fit, and a folder is never numbered.
+- The numbered name is the file's own, with ` (2)` or the lowest free number above it put before its
+  last dot, or at the end if it has no dot after its first character. So `a.` gives `a (2).`, and
+  `a (2)` gives `a (2) (2)`.
+- A number is free if no earlier accepted entry has or needs the numbered name's place, as a file or
+  as a folder. A renamed file then takes that place, even from a later entry that's really called
+  that.
 - A plan's time grows in step with the size of the paths given and returned. So a long target is
   paid for once, and again only by a verdict that carries some of it.
