@@ -7,12 +7,16 @@ part of purepath
 // Names match in any case on Windows. On POSIX they have to be identical, unless `is_loose` asks
 // to ignore case and how accents are composed, as a Mac does. The limits count UTF-16 units on
 // Windows and bytes on POSIX, in each name below this folder and in a path's whole text.
+//
+// With `keep_both`, a file whose place an earlier file has is renamed, as to "notes (2).txt", if
+// that's within the limits.
 pub fn PurePath.plan(
   self,
   entries: [Entry],
   is_loose: Bool = false,
   longest_name: Size? = none,
   longest_path: Size? = none,
+  keep_both: Bool = false,
 ) -> List<Verdict> {
   spec rules = rules_for(self, is_loose, longest_name, longest_path)
 
@@ -29,6 +33,7 @@ pub fn PurePath.plan(
     target: Base.new(self),
     matching: matching.for_target(@dialect, is_loose),
     limits: Limits { longest_name, longest_path },
+    keep_both,
   }
 
   var verdicts = List<Verdict>()
@@ -52,6 +57,7 @@ type Planner {
   target: Base,
   matching: Matching,
   limits: Limits,
+  keep_both: Bool,
   earlier: List<Occupant> = [],  // There's one for each entry so far.
   taken: Places = Places.new(),
 }
@@ -71,7 +77,7 @@ fn Planner.decide(edit self, entry: Entry) -> Verdict {
   claim @earlier == old @earlier + [occupant_for(@target.path, entry.kind, result)]
   claim @rules().is_safe_to_follow(result)
 
-  occupant = @place(entry) catch refusal {
+  (occupant, namesake) = @place(entry) catch refusal {
     // A refused entry takes and needs nothing, just as if it had listed the target itself.
     @remember(Occupant { kind: :folder, names: [] })
     return :refused(refusal)
@@ -80,7 +86,7 @@ fn Planner.decide(edit self, entry: Entry) -> Verdict {
   path = @target.with_names(occupant.names)
   proof plain_names_are_safe(@rules(), occupant.names, path)
   @remember(occupant)
-  :accepted(path)
+  if namesake is some(position) { :renamed(Renaming { path, position }) } else { :accepted(path) }
 }
 
 fn Planner.remember(edit self, take occupant: Occupant) {
@@ -93,23 +99,24 @@ fn Planner.remember(edit self, take occupant: Occupant) {
   @earlier.push(occupant)
 }
 
-// Returns where an entry would go, after those that came before it.
-fn Planner.place(self, entry: Entry) -> Occupant fails Refusal {
+// Returns where an entry would go, after those that came before it. If it's renamed, this also
+// returns the position of the file that had its name.
+fn Planner.place(self, entry: Entry) -> (Occupant, Size?) fails Refusal {
   claim if fails refusal { @rules().give(@earlier, entry, :refused(refusal)) }
   claim if succeeds {
     every path: PurePath {
-      if is_below(@target.path, result.names, path) {
+      if is_below(@target.path, result.0.names, path) {
         @rules().give(@earlier, entry, :accepted(path))
       }
     }
   }
 
   claim if succeeds {
-    result.kind == entry.kind and is_sound(@target.path.dialect, result)
+    result.0.kind == entry.kind and is_sound(@target.path.dialect, result.0)
   }
 
   claim if succeeds {
-    every other in @earlier { get_along(@matching, result, other) }
+    every other in @earlier { get_along(@matching, result.0, other) }
   }
 
   below = @target.names_below(entry.path) catch reason { fail :not_inside(reason) }
@@ -118,11 +125,32 @@ fn Planner.place(self, entry: Entry) -> Occupant fails Refusal {
 
   (spelled, obstacle) = @fit(written)
   @limits.check(@target, spelled.names)
-  if obstacle is some((kind, position)) {
-    fail :clash(Clash { kind, position, path: @target.with_names(@earlier[position].names) })
+  (kind, position) = obstacle else return (spelled, none)
+  if @keep_both and kind is :same_file and @rename(written) is some(renamed) {
+    return (renamed, position)
   }
 
-  spelled
+  fail :clash(Clash { kind, position, path: @target.with_names(@earlier[position].names) })
+}
+
+// Returns a file with the lowest number that's free, or none if that makes it too long.
+fn Planner.rename(self, file: Occupant) -> Occupant? {
+  for number in 2..Int.max_value() {
+    (spelled, obstacle) = @fit(file.with_number(number))
+    if obstacle is none {
+      @limits.check(@target, spelled.names) catch _ { return none }
+      return spelled
+    }
+  }
+
+  none
+}
+
+fn Occupant.with_number(self, number: Int) -> Occupant {
+  require not @names.is_empty()
+
+  last = @names.size - 1
+  Occupant { kind: @kind, names: @names[..last] + [numbering.with_number(@names[last], number)] }
 }
 
 // Returns an entry with its folders spelled as they first were, and its earliest clash, if any.

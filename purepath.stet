@@ -22,6 +22,7 @@ must not panic
 import ./escaping
 import ./matching { Matching, key_of }
 import ./names
+import ./numbering
 import ./places { Overlap, Places }
 import ./roots
 import ./spellings { components_in, is_one_component }

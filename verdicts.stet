@@ -12,6 +12,7 @@ Entry is Shown {
 
 pub type Verdict =
   | accepted(PurePath)  // This is the path to write.
+  | renamed(Renaming)   // It's accepted under a numbered name. Only `keep_both` gives this.
   | refused(Refusal)
 
 Verdict is Shown {
@@ -19,9 +20,17 @@ Verdict is Shown {
   fn text(self) -> Text {
     match self {
       :accepted(path) => "accepted: {path}"
+      :renamed(renaming) => "renamed: {renaming}"
       :refused(refusal) => "refused: {refusal}"
     }
   }
+}
+
+// The path to write, and the position, from 0, of the earlier file that had this one's name.
+pub data Renaming { path: PurePath, position: Size }
+
+Renaming is Shown {
+  fn text(self) -> Text { "{@path}, because of entry {@position}" }
 }
 
 // An entry gets the first of these that applies.

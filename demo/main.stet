@@ -1,7 +1,7 @@
 // Plans where the entries of an archive from a POSIX machine would go in a Windows folder, and says
 // why any of them has to be left out.
 import printf
-import purepath { Entry, PurePath, Verdict, parse }
+import purepath { Entry, PurePath, Renaming, Verdict, parse }
 
 // Returns a line for each name. As in a zip file, a folder's name ends with a slash.
 fn report(folder: PurePath, names: [Str]) -> List<Text> {
@@ -28,7 +28,8 @@ fn report(folder: PurePath, names: [Str]) -> List<Text> {
 
 fn describe(label: Str, verdict: Verdict) -> Text {
   match verdict {
-    :accepted(path) => "copy {label} to {printf.replace_control_chars(path.text())}"
+    :accepted(path) | :renamed(Renaming { path, .. }) =>
+      "copy {label} to {printf.replace_control_chars(path.text())}"
     :refused(refusal) => "skip {label}: {refusal}"
   }
 }

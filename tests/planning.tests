@@ -1,19 +1,5 @@
-import purepath { Clash, ClashKind, Entry, LongName, LongPath, PurePath, Refusal, Verdict }
-import ./samples { file, folder, posix, windows }
-
-fn files(texts: [Str]) -> List<Entry> { texts.map(file) }
-
-fn clash(kind: ClashKind, position: Size, path: PurePath) -> Verdict {
-  :refused(:clash(Clash { kind, position, path }))
-}
-
-fn long_name(name: Str, length: Int, limit: Size) -> Verdict {
-  :refused(:name_too_long(LongName { name, length, limit }))
-}
-
-fn long_path(length: Int, limit: Size) -> Verdict {
-  :refused(:path_too_long(LongPath { length, limit }))
-}
+import purepath { Clash, ClashKind, Entry, Refusal, Verdict }
+import ./samples { clash, file, files, folder, long_name, long_path, posix, windows }
 
 fn accepts_all(verdicts: [Verdict]) -> Bool { verdicts.all(verdict => verdict is :accepted(_)) }
 

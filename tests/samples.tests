@@ -1,5 +1,5 @@
-// Paths for the other tests to try.
-import purepath { Dialect, Entry, PurePath, parse }
+// Paths, entries and verdicts for the other tests to use.
+import purepath { Clash, ClashKind, Dialect, Entry, LongName, LongPath, PurePath, Verdict, parse }
 
 // Returns every text that's made of up to `most` pieces.
 pub fn texts_of(pieces: [Str], most: Int) -> List<Text> {
@@ -44,3 +44,16 @@ pub fn windows(text: Str) -> PurePath {
 
 pub fn file(text: Str) -> Entry { Entry { path: posix(text), kind: :file } }
 pub fn folder(text: Str) -> Entry { Entry { path: posix(text), kind: :folder } }
+pub fn files(texts: [Str]) -> List<Entry> { texts.map(file) }
+
+pub fn clash(kind: ClashKind, position: Size, path: PurePath) -> Verdict {
+  :refused(:clash(Clash { kind, position, path }))
+}
+
+pub fn long_name(name: Str, length: Int, limit: Size) -> Verdict {
+  :refused(:name_too_long(LongName { name, length, limit }))
+}
+
+pub fn long_path(length: Int, limit: Size) -> Verdict {
+  :refused(:path_too_long(LongPath { length, limit }))
+}
