@@ -1,9 +1,17 @@
 // Compares plans with a slow model, which is written from the rules alone.
-import purepath { Clash, ClashKind, Entry, EntryKind, LongName, LongPath, PurePath, Verdict }
+import purepath {
+  Clash, ClashKind, Entry, EntryKind, LongName, LongPath, PurePath, Renaming, Verdict,
+}
 import unicode
 import ./samples { posix, windows }
 
-data Rules { target: PurePath, is_loose: Bool, longest_name: Size?, longest_path: Size? }
+data Rules {
+  target: PurePath,
+  is_loose: Bool,
+  longest_name: Size?,
+  longest_path: Size?,
+  keep_both: Bool = false,
+}
 
 // An entry that was accepted, with its names below the target.
 data Accepted { position: Size, kind: EntryKind, path: PurePath, below: List<Text> }
@@ -76,12 +84,46 @@ fn Rules.verdict(self, accepted: [Accepted], entry: Entry) -> Verdict {
   :accepted(path)
 }
 
+fn numbered(name: Str, number: Int) -> Text {
+  (stem, extension) = name.cut_last('.')
+  if extension is some(rest) and stem != "" {
+    "{stem} ({number}).{rest}"
+  } else {
+    "{name} ({number})"
+  }
+}
+
+// Tries each number from 2, as if the entry had been listed with it.
+fn Rules.verdict_keeping_both(self, accepted: [Accepted], entry: Entry) -> Verdict {
+  usual = @verdict(accepted, entry)
+  :refused(:clash(Clash { kind: :same_file, position, .. })) = usual else return usual
+  joined = @target.join_inside(entry.path) catch e { panic("{e}") }
+  written = joined.components[@target.components.size..]
+  last = written.size - 1
+  unlimited = Rules { ..self, longest_name: none, longest_path: none }
+  var number = 2
+  loop {
+    candidate = samples.file((written[..last] + [numbered(written[last], number)]).join("/"))
+    if unlimited.verdict(accepted, candidate) is :accepted(_) {
+      :accepted(path) = @verdict(accepted, candidate) else return usual
+      return :renamed(Renaming { path, position })
+    }
+
+    number += 1
+  }
+}
+
 // The model only looks back, so this also shows that later entries never change a verdict.
 fn expect_modeled(rules: Rules, entries: [Entry]) {
   var accepted = List<Accepted>(), verdicts = List<Verdict>()
   for position, entry in entries {
-    verdict = rules.verdict(accepted, entry)
-    if verdict is :accepted(path) {
+    verdict = if rules.keep_both {
+      rules.verdict_keeping_both(accepted, entry)
+    } else {
+      rules.verdict(accepted, entry)
+    }
+
+    if verdict is :accepted(path) | :renamed(Renaming { path, .. }) {
       below = path.components[rules.target.components.size..]
       accepted.push(Accepted { position, kind: entry.kind, path, below })
     }
@@ -89,7 +131,9 @@ fn expect_modeled(rules: Rules, entries: [Entry]) {
     verdicts.push(verdict)
   }
 
-  found = rules.target.plan(entries, rules.is_loose, rules.longest_name, rules.longest_path)
+  found = rules.target.plan(
+    entries, rules.is_loose, rules.longest_name, rules.longest_path, rules.keep_both,
+  )
   expect (entries, found) == (entries, verdicts)
 }
 
@@ -99,7 +143,8 @@ fn as_both_kinds(paths: [PurePath]) -> List<Entry> {
 
 test "every three short entries get the model's verdicts" {
   target = each(posix("/out"), windows(`C:\out`))
-  rules = Rules { target, is_loose: false, longest_name: none, longest_path: none }
+  keep_both = each(false, true)
+  rules = Rules { target, is_loose: false, longest_name: none, longest_path: none, keep_both }
   entries = as_both_kinds(samples.paths_of(:posix, ["./"], ["a/", "A/", "b/"], 2))
   for first in entries {
     for second in entries {
@@ -157,6 +202,45 @@ test "any list of entries gets the model's verdicts" (
     for is_loose in [false, true] {
       expect_modeled(Rules { target, is_loose, longest_name, longest_path }, entries)
       expect_modeled(Rules { target, is_loose, longest_name: none, longest_path: none }, entries)
+    }
+  }
+}
+
+// These often want the same numbered name, and those that match differ in length.
+table Numbered | text: Str {
+  k            | "k"
+  kelvin       | "\u{212a}"
+  k_2          | "K (2)"
+  k_3          | "k (3)"
+  k_2_2        | "k (2) (2)"
+  composed     | "é.é"
+  decomposed   | "E\u{301}.É"
+  composed_2   | "É (2).é"
+  hidden       | ".k"
+  hidden_2     | ".K (2)"
+}
+
+type NumberedLimit = Size where it <= 12
+data Listed { kind: EntryKind, folder: Numbered?, name: Numbered }
+
+// The model takes cubic time on copies of one name.
+type Listing = List<Listed> where it.size <= 16
+
+test "any list of entries gets the model's verdicts when both files are kept" (
+  listed: Listing,
+  longest_name: NumberedLimit?,
+  longest_path: PathLimit?,
+) {
+  once = listed.map(entry => {
+    Entry { path: posix("{entry.folder?.text else "."}/{entry.name.text}"), kind: entry.kind }
+  })
+
+  entries = once + once.reversed()
+  for target in [posix("/é"), windows(`C:\é`)] {
+    for is_loose in [false, true] {
+      rules = Rules { target, is_loose, longest_name, longest_path, keep_both: true }
+      expect_modeled(rules, entries)
+      expect_modeled(Rules { ..rules, longest_name: none, longest_path: none }, entries)
     }
   }
 }
