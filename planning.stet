@@ -60,6 +60,10 @@ type Planner {
   keep_both: Bool,
   earlier: List<Occupant> = [],  // There's one for each entry so far.
   taken: Places = Places.new(),
+
+  // Where the last search for a number ended, by the position of the file that had the name. All
+  // spellings of a name share one, or many copies would each try every number from 2.
+  next_numbers: Map<Size, Int> = Map(),
 }
   claim every occupant in @earlier { is_sound(@target.path.dialect, occupant) }
   claim @taken.ways.size == @earlier.size
@@ -101,7 +105,7 @@ fn Planner.remember(edit self, take occupant: Occupant) {
 
 // Returns where an entry would go, after those that came before it. If it's renamed, this also
 // returns the position of the file that had its name.
-fn Planner.place(self, entry: Entry) -> (Occupant, Size?) fails Refusal {
+fn Planner.place(edit self, entry: Entry) -> (Occupant, Size?) fails Refusal {
   claim if fails refusal { @rules().give(@earlier, entry, :refused(refusal)) }
   claim if succeeds {
     every path: PurePath {
@@ -126,18 +130,22 @@ fn Planner.place(self, entry: Entry) -> (Occupant, Size?) fails Refusal {
   (spelled, obstacle) = @fit(written)
   @limits.check(@target, spelled.names)
   (kind, position) = obstacle else return (spelled, none)
-  if @keep_both and kind is :same_file and @rename(written) is some(renamed) {
+  if @keep_both and kind is :same_file and @rename(written, position) is some(renamed) {
     return (renamed, position)
   }
 
   fail :clash(Clash { kind, position, path: @target.with_names(@earlier[position].names) })
 }
 
-// Returns a file with the lowest number that's free, or none if that makes it too long.
-fn Planner.rename(self, file: Occupant) -> Occupant? {
-  for number in 2..Int.max_value() {
+// Returns a file with the lowest number that's free, or none if that makes it too long. The earlier
+// file that has its place is at `position`.
+fn Planner.rename(edit self, file: Occupant, position: Size) -> Occupant? {
+  first = @next_numbers.get(position) else 2
+  for number in first..Int.max_value() {
     (spelled, obstacle) = @fit(file.with_number(number))
     if obstacle is none {
+      // This number stays free if the file is refused, and a shorter spelling may still fit.
+      @next_numbers[position] = number
       @limits.check(@target, spelled.names) catch _ { return none }
       return spelled
     }
