@@ -1,8 +1,12 @@
 // Which names a file system would keep in one place. Containment has its own rule, in names.stet,
 // since it has to be sure that two names are the same, and a plan that they differ.
+
+part proofs/numbered_keys
+
 import unicode
 import unicode/forms
 import ./names { Dialect }
+import ./numbering { numbered, stem_size, tag }
 
 pub type Matching = exact | simple_case | loose
 
@@ -53,5 +57,32 @@ spec fn key_chars(matching: Matching, chars: [Int]) -> [Int] {
     :simple_case => forms.apply_mapping(:fold, chars)
     :loose =>
       forms.normalize_spec(:nfd, forms.apply_mapping(:fold_full, forms.normalize_spec(:nfd, chars)))
+  }
+}
+
+// Whether numbering a name just numbers its key, so that names which match still do with a number.
+pub spec fn survives_numbering(matching: Matching) -> Bool {
+  opaque
+
+  every name: Text {
+    every number: Int {
+      key_of(matching, numbered(name, number)) == numbered(key_of(matching, name), number)
+    }
+  }
+}
+
+// Loose matching does too, but that's only tested: Stet has no lemma on normalizing a text in
+// parts.
+pub proof fn strict_matching_survives_numbering(matching: Matching) {
+  require matching is not :loose
+
+  claim survives_numbering(matching)
+
+  prove every name: Text {
+    every number: Int {
+      key_of(matching, numbered(name, number)) == numbered(key_of(matching, name), number)
+    }
+  } by {
+    key_is_numbered(matching, name, number)
   }
 }

@@ -18,16 +18,23 @@ pub fn PurePath.plan(
   longest_path: Size? = none,
   keep_both: Bool = false,
 ) -> List<Verdict> {
-  spec rules = rules_for(self, is_loose, longest_name, longest_path)
+  spec rules = rules_for(self, is_loose, longest_name, longest_path, keep_both)
 
   claim result.size == entries.size
-  claim every i in 0..entries.size {
-    rules.give(occupants(self, entries[..i], result[..i]), entries[i], result[i])
+
+  // With `keep_both` and loose matching together, this rests on a fact that's only tested.
+  claim if not keep_both or rules.matching is not :loose or survives_numbering(:loose) {
+    every i in 0..entries.size {
+      rules.give(occupants(self, entries[..i], result[..i]), entries[i], result[i])
+    }
   }
 
-  // These two are about the harm that a plan is there to prevent.
+  // These three are about the harm that a plan is there to prevent.
   claim rules.keep_files_apart(entries, result)
   claim every verdict in result { rules.is_safe_to_follow(verdict) }
+  claim every i in 0..entries.size {
+    rules.rename_fairly(occupants(self, entries[..i], result[..i]), entries[i], result[i])
+  }
 
   var planner = Planner {
     target: Base.new(self),
@@ -41,12 +48,16 @@ pub fn PurePath.plan(
     invariant verdicts.size == at and planner.rules() == rules
     invariant planner.earlier == occupants(self, entries[..at], verdicts)
     invariant every i in 0..at {
-      rules.give(occupants(self, entries[..i], verdicts[..i]), entries[i], verdicts[i])
+      rules.are_kept(occupants(self, entries[..i], verdicts[..i]), entries[i], verdicts[i])
     }
 
     invariant every verdict in verdicts { rules.is_safe_to_follow(verdict) }
 
     verdicts.push(planner.decide(entry))
+  }
+
+  proof if rules.matching is not :loose {
+    matching.strict_matching_survives_numbering(rules.matching)
   }
 
   proof files_are_apart(planner, entries, verdicts)
@@ -63,7 +74,7 @@ type Planner {
 
   // Where the last search for a number ended, by the position of the file that had the name. All
   // spellings of a name share one, or many copies would each try every number from 2.
-  next_numbers: Map<Size, Int> = Map(),
+  next_numbers: Map<Size, Number> = Map(),
 }
   claim every occupant in @earlier { is_sound(@target.path.dialect, occupant) }
   claim @taken.ways.size == @earlier.size
@@ -71,13 +82,21 @@ type Planner {
   claim every i in 0..@earlier.size {
     every j in 0..@earlier.size { i == j or get_along(@matching, @earlier[i], @earlier[j]) }
   }
+  claim every position, next in @next_numbers {
+    position < @earlier.size
+      and if survives_numbering(@matching) {
+        is_used_below(@matching, @earlier, @earlier[position], next)
+      }
+  }
+
+type Number = Int where it >= 2
 
 // An entry, by its names below the target.
 data Occupant { kind: EntryKind, names: List<Text> }
 
 // Gives the next entry its verdict, and remembers what it takes.
 fn Planner.decide(edit self, entry: Entry) -> Verdict {
-  claim @rules() == (old self).rules() and @rules().give(old @earlier, entry, result)
+  claim @rules() == (old self).rules() and @rules().are_kept(old @earlier, entry, result)
   claim @earlier == old @earlier + [occupant_for(@target.path, entry.kind, result)]
   claim @rules().is_safe_to_follow(result)
 
@@ -90,6 +109,10 @@ fn Planner.decide(edit self, entry: Entry) -> Verdict {
   path = @target.with_names(occupant.names)
   proof plain_names_are_safe(@rules(), occupant.names, path)
   @remember(occupant)
+  verdict_for(path, namesake)
+}
+
+fn verdict_for(take path: PurePath, namesake: Size?) -> Verdict {
   if namesake is some(position) { :renamed(Renaming { path, position }) } else { :accepted(path) }
 }
 
@@ -106,13 +129,19 @@ fn Planner.remember(edit self, take occupant: Occupant) {
 // Returns where an entry would go, after those that came before it. If it's renamed, this also
 // returns the position of the file that had its name.
 fn Planner.place(edit self, entry: Entry) -> (Occupant, Size?) fails Refusal {
-  claim if fails refusal { @rules().give(@earlier, entry, :refused(refusal)) }
+  claim @rules() == (old self).rules() and @earlier == old @earlier
+  claim if fails refusal { @rules().are_kept(@earlier, entry, :refused(refusal)) }
   claim if succeeds {
     every path: PurePath {
       if is_below(@target.path, result.0.names, path) {
-        @rules().give(@earlier, entry, :accepted(path))
+        @rules().are_kept(@earlier, entry, verdict_for(path, result.1))
       }
     }
+  }
+
+  claim if succeeds {
+    @limits.allow(@target.path, result.0.names)
+      and has_no_flaw(@target.path.dialect, @target.path.components)
   }
 
   claim if succeeds {
@@ -140,10 +169,54 @@ fn Planner.place(edit self, entry: Entry) -> (Occupant, Size?) fails Refusal {
 // Returns a file with the lowest number that's free, or none if that makes it too long. The earlier
 // file that has its place is at `position`.
 fn Planner.rename(edit self, file: Occupant, position: Size) -> Occupant? {
+  spec other = (old @earlier)[position]
+
+  proved require file.kind is :file and is_sound(@target.path.dialect, file)
+  proved require @keep_both
+    and position < @earlier.size
+    and is_file_at(@matching, @earlier[position], file.names)
+
+  claim @rules() == (old self).rules() and @earlier == old @earlier
+  claim if survives_numbering(@matching) {
+    result?.names == @rules().new_names(@earlier, :file, file.names, other)
+  }
+
+  claim if result is some(renamed) {
+    renamed.kind is :file
+      and is_sound(@target.path.dialect, renamed)
+      and @limits.allow(@target.path, renamed.names)
+      and (every earlier in @earlier { get_along(@matching, renamed, earlier) })
+      and any number: Int {
+        number >= 2 and renamed.names == numbered_beside(other, file.names, number)
+      }
+  }
+
+  prove every number: Number {
+    if survives_numbering(@matching) {
+      is_free(@matching, @earlier, numbered_beside(other, file.names, number))
+        == is_free(@matching, @earlier, numbered_beside(other, other.names, number))
+    }
+  } by {
+    spellings_share_numbers(@matching, @earlier, other, file, number)
+  }
+
   first = @next_numbers.get(position) else 2
   for number in first..Int.max_value() {
-    (spelled, obstacle) = @fit(file.with_number(number))
+    invariant identical(self, old self)
+    invariant if survives_numbering(@matching) { is_used_below(@matching, @earlier, other, number) }
+
+    numbered = file.with_number(number)
+    proof numbering_is_sound(@target.path.dialect, file, number, numbered)
+    proof spellings_share_numbers(@matching, @earlier, other, file, number)
+    (spelled, obstacle) = @fit(numbered)
+    prove (obstacle is none) == is_free(@matching, @earlier, numbered.names)
     if obstacle is none {
+      proof folders_are_respelled(@matching, @earlier, position, file, number)
+      prove spelled.names == numbered_beside(other, file.names, number)
+      proof if survives_numbering(@matching) {
+        search_finds_lowest(@matching, @earlier, other, file, number)
+      }
+
       // This number stays free if the file is refused, and a shorter spelling may still fit.
       @next_numbers[position] = number
       @limits.check(@target, spelled.names) catch _ { return none }
@@ -156,6 +229,8 @@ fn Planner.rename(edit self, file: Occupant, position: Size) -> Occupant? {
 
 fn Occupant.with_number(self, number: Int) -> Occupant {
   require not @names.is_empty()
+
+  claim result.kind == @kind and result.names == numbered_beside(self, @names, number)
 
   last = @names.size - 1
   Occupant { kind: @kind, names: @names[..last] + [numbering.with_number(@names[last], number)] }
@@ -209,7 +284,20 @@ table clash_kind(later: EntryKind, earlier: EntryKind) -> ClashKind? {
 }
 
 spec fn Planner.rules(self) -> Rules {
-  Rules { target: @target.path, matching: @matching, limits: @limits }
+  Rules { target: @target.path, matching: @matching, limits: @limits, keep_both: @keep_both }
+}
+
+// Whether a verdict is all that `plan` claims of each one, given the earlier entries.
+spec fn Rules.are_kept(self, earlier: [Occupant], entry: Entry, verdict: Verdict) -> Bool {
+  @rename_fairly(earlier, entry, verdict)
+    and if not @keep_both or survives_numbering(@matching) { @give(earlier, entry, verdict) }
+}
+
+// Whether none of a file's numbers below `next` is free.
+spec fn is_used_below(rule: Matching, earlier: [Occupant], file: Occupant, next: Int) -> Bool {
+  every number in 2..next {
+    not is_free(rule, earlier, numbered_beside(file, file.names, number))
+  }
 }
 
 spec fn is_sound(dialect: Dialect, occupant: Occupant) -> Bool {

@@ -13,6 +13,7 @@ part planning
 part rulings
 part verdicts
 part proofs/longer_paths
+part proofs/renamed_files
 part proofs/round_trip
 part proofs/safe_plans
 
@@ -20,7 +21,7 @@ part proofs/safe_plans
 must not panic
 
 import ./escaping
-import ./matching { Matching, key_of }
+import ./matching { Matching, key_of, survives_numbering }
 import ./names
 import ./numbering
 import ./places { Overlap, Places }

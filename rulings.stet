@@ -2,13 +2,14 @@
 // so that one slip can't change both.
 part of purepath
 
-data Rules { target: PurePath, matching: Matching, limits: Limits }
+data Rules { target: PurePath, matching: Matching, limits: Limits, keep_both: Bool }
 
 spec fn rules_for(
   target: PurePath,
   is_loose: Bool,
   longest_name: Size?,
   longest_path: Size?,
+  keep_both: Bool,
 ) -> Rules {
   rule: Matching = if target.dialect is :windows {
     :simple_case
@@ -18,7 +19,15 @@ spec fn rules_for(
     :exact
   }
 
-  Rules { target, matching: rule, limits: Limits { longest_name, longest_path } }
+  Rules { target, matching: rule, limits: Limits { longest_name, longest_path }, keep_both }
+}
+
+// Returns the path to write, whether or not it's renamed.
+spec fn path_in(verdict: Verdict) -> PurePath? {
+  match verdict {
+    :accepted(path) | :renamed(Renaming { path, .. }) => path
+    :refused(_) => none
+  }
 }
 
 // Whether no accepted file has another accepted path at its place, or below it.
@@ -27,8 +36,8 @@ spec fn Rules.keep_files_apart(self, entries: [Entry], verdicts: [Verdict]) -> B
     every j in 0..entries.size {
       if i != j
           and entries[i].kind is :file
-          and verdicts[i] is :accepted(file)
-          and verdicts[j] is :accepted(other) {
+          and path_in(verdicts[i]) is some(file)
+          and path_in(verdicts[j]) is some(other) {
         not meet(@matching, file.components, other.components, file.components.size)
       }
     }
@@ -38,7 +47,7 @@ spec fn Rules.keep_files_apart(self, entries: [Entry], verdicts: [Verdict]) -> B
 // Whether the path, if the verdict has one, is inside the target, has no flaw and is within the
 // limits.
 spec fn Rules.is_safe_to_follow(self, verdict: Verdict) -> Bool {
-  :accepted(path) = verdict else return true
+  path = path_in(verdict) else return true
   path.is_inside(@target)
     and path.components.starts_with(@target.components)
     and has_no_flaw(path.dialect, path.components)
@@ -46,6 +55,34 @@ spec fn Rules.is_safe_to_follow(self, verdict: Verdict) -> Bool {
     and every name in path.components[@target.components.size..] {
       not is_over(@limits.longest_name, length_of(path.dialect, name))
     }
+}
+
+// Whether an entry, if it's renamed, is a file whose place the named entry has as a file. It has to
+// stay in that folder, with only a number added to its name.
+spec fn Rules.rename_fairly(self, earlier: [Occupant], entry: Entry, verdict: Verdict) -> Bool {
+  :renamed(Renaming { path, position }) = verdict else return true
+  joined = @target.join_inside(entry.path) catch _ { return false }
+  written = joined.components[@target.components.size..]
+  @keep_both
+    and entry.kind is :file
+    and position < earlier.size
+    and is_file_at(@matching, earlier[position], written)
+    and any number: Int {
+      number >= 2 and is_below(@target, numbered_beside(earlier[position], written, number), path)
+    }
+}
+
+spec fn is_file_at(rule: Matching, occupant: Occupant, way: [Text]) -> Bool {
+  occupant.kind is :file
+    and occupant.names.size == way.size
+    and way.size > 0
+    and meet(rule, way, occupant.names, way.size)
+}
+
+// Returns the names of a file in the other's folder, which has this way's last name with a number.
+spec fn numbered_beside(other: Occupant, way: [Text], number: Int) -> [Text] {
+  if way.size == 0 or other.names.size == 0 { return way }
+  other.names[..other.names.size - 1] + [numbering.numbered(way[way.size - 1], number)]
 }
 
 // Whether this is the verdict that's due to an entry, after the earlier ones.
@@ -84,6 +121,12 @@ spec fn Rules.give_inside(
   } else if not @limits.allow(@target, below) {
     verdict is :refused(refusal) and @limits.are_broken_as(@target, below, refusal)
   } else if first_clash(@matching, earlier, kind, written) is some(position) {
+    if @new_names(earlier, kind, written, earlier[position]) is some(renamed) {
+      return verdict is :renamed(renaming)
+        and renaming.position == position
+        and is_below(@target, renamed, renaming.path)
+    }
+
     verdict is :refused(:clash(clash))
       and clash.position == position
       and clash.kind == clash_with(@matching, kind, written, earlier[position])
@@ -91,6 +134,29 @@ spec fn Rules.give_inside(
   } else {
     verdict is :accepted(path) and is_below(@target, below, path)
   }
+}
+
+// Returns the names that an entry is kept under, if it is, though it clashes with the other one.
+spec fn Rules.new_names(
+  self,
+  earlier: [Occupant],
+  kind: EntryKind,
+  written: [Text],
+  other: Occupant,
+) -> [Text]? {
+  if not @keep_both or clash_with(@matching, kind, written, other) != :same_file { return none }
+  renamed = numbered_beside(other, written, try lowest_free(@matching, earlier, other, written))
+  if @limits.allow(@target, renamed) { renamed } else { none }
+}
+
+spec fn lowest_free(rule: Matching, earlier: [Occupant], other: Occupant, way: [Text]) -> Int? {
+  range_list(0, Int.max_value()).find_where(
+    number => number >= 2 and is_free(rule, earlier, numbered_beside(other, way, number))
+  )
+}
+
+spec fn is_free(rule: Matching, earlier: [Occupant], way: [Text]) -> Bool {
+  every other in earlier { clash_with(rule, :file, way, other) is none }
 }
 
 // Spells each of an entry's folders as the first entry that listed or needed it did.
@@ -151,7 +217,7 @@ spec fn occupants(target: PurePath, entries: [Entry], verdicts: [Verdict]) -> [O
 }
 
 spec fn occupant_for(target: PurePath, kind: EntryKind, verdict: Verdict) -> Occupant {
-  if verdict is :accepted(path) and path.components.size >= target.components.size {
+  if path_in(verdict) is some(path) and path.components.size >= target.components.size {
     Occupant { kind, names: path.components[target.components.size..] }
   } else {
     Occupant { kind: :folder, names: [] }

@@ -25,8 +25,8 @@ proof fn files_are_apart(planner: Planner, entries: [Entry], verdicts: [Verdict]
     every j in 0..entries.size {
       if i != j
           and entries[i].kind is :file
-          and verdicts[i] is :accepted(file)
-          and verdicts[j] is :accepted(other) {
+          and path_in(verdicts[i]) is some(file)
+          and path_in(verdicts[j]) is some(other) {
         not meet(rules.matching, file.components, other.components, file.components.size)
       }
     }
