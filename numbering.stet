@@ -34,9 +34,7 @@ pub proof fn adds_no_flaw(dialect: Dialect, name: Str, number: Int, renamed: Str
 
   claim names.flaw_in(dialect, renamed) is none
 
-  prove every byte in tag(number) { names.is_plain_byte(dialect, byte) and byte != '.' }
   prove every byte in renamed.bytes { names.is_plain_byte(dialect, byte) }
-  prove renamed[renamed.size - 1] == ')' or renamed[renamed.size - 1] == name[name.size - 1]
 
   // What's before the first dot is as it was, or else it ends with the number.
   spec head = name.bytes.cut('.').0
@@ -46,6 +44,5 @@ pub proof fn adds_no_flaw(dialect: Dialect, name: Str, number: Int, renamed: Str
   } else {
     prove new_head == head + tag(number)
     prove new_head.trim_end_chars(" ") == new_head
-    prove new_head.lower_ascii().last() == ')'
   }
 }

@@ -202,7 +202,6 @@ fn Planner.rename(edit self, file: Occupant, position: Size) -> Occupant? {
 
   first = @next_numbers.get(position) else 2
   for number in first..Int.max_value() {
-    invariant identical(self, old self)
     invariant if survives_numbering(@matching) { is_used_below(@matching, @earlier, other, number) }
 
     numbered = file.with_number(number)
@@ -212,7 +211,6 @@ fn Planner.rename(edit self, file: Occupant, position: Size) -> Occupant? {
     prove (obstacle is none) == is_free(@matching, @earlier, numbered.names)
     if obstacle is none {
       proof folders_are_respelled(@matching, @earlier, position, file, number)
-      prove spelled.names == numbered_beside(other, file.names, number)
       proof if survives_numbering(@matching) {
         search_finds_lowest(@matching, @earlier, other, file, number)
       }

@@ -9,11 +9,8 @@ proof fn key_is_numbered(matching: Matching, name: Str, number: Int) {
   spec end = stem_size(name)
   spec stem = name[..end]
   spec extension = name[end..]
-  prove is_utf8(stem) and is_utf8(extension) and name == stem + extension
-  prove every byte in tag(number) { 32 <= byte <= 57 }
   punctuation_is_its_own_key(matching, tag(number))
   keys_add_up(matching, stem, extension)
-  keys_add_up(matching, stem, tag(number))
   keys_add_up(matching, stem + tag(number), extension)
   key_keeps_stem(matching, name)
 }
@@ -27,15 +24,10 @@ proof fn key_keeps_stem(matching: Matching, name: Str) {
   if name.bytes.find_last_where(byte => byte == '.') is some(dot) {
     spec before = name[..dot]
     spec after = name[dot + 1..]
-    prove is_utf8(before) and is_utf8(after) and name == before + ".".bytes + after
     punctuation_is_its_own_key(matching, ".")
-    keys_add_up(matching, before, ".")
     keys_add_up(matching, before + ".".bytes, after)
     key_keeps_dots(matching, before)
     key_keeps_dots(matching, after)
-    prove key_of(matching, name) == key_of(matching, before) + ".".bytes + key_of(matching, after)
-    prove key_of(matching, name).find_last_where(byte => byte == '.')
-      == key_of(matching, before).size
   }
 }
 
@@ -97,7 +89,6 @@ proof fn keys_add_up(matching: Matching, a: [u8], b: [u8]) {
 
   claim key_of(matching, a + b) == key_of(matching, a) + key_of(matching, b)
 
-  utf8_chars_join(a, b)
   foldings_add_up(utf8_chars(a), utf8_chars(b))
   encodings_add_up(key_chars(matching, utf8_chars(a)), key_chars(matching, utf8_chars(b)))
 }

@@ -28,11 +28,12 @@ proof fn spellings_share_numbers(
   }
 
   spec way = numbered_beside(other, file.names, number)
-  spec last = way.size - 1
   one_place_is_free_or_not(rule, earlier, way, numbered_beside(file, file.names, number))
+
+  // This is why all spellings of a name can go on from one number.
   if survives_numbering(rule) {
+    spec last = way.size - 1
     matching.numbered_names_match(rule, file.names[last], other.names[last], number)
-    one_place_is_free_or_not(rule, earlier, way, numbered_beside(other, other.names, number))
   }
 }
 
@@ -40,10 +41,6 @@ proof fn one_place_is_free_or_not(rule: Matching, earlier: [Occupant], a: [Text]
   require a.size == b.size, meet(rule, a, b, a.size)
 
   claim is_free(rule, earlier, a) == is_free(rule, earlier, b)
-
-  prove every other in earlier {
-    clash_with(rule, :file, a, other) == clash_with(rule, :file, b, other)
-  }
 }
 
 proof fn folders_are_respelled(
@@ -67,8 +64,6 @@ proof fn folders_are_respelled(
   } by {
     prove shares_folder(rule, :file, way, earlier[position], at + 1)
   }
-
-  prove spelling_at(rule, earlier, :file, way, way.size - 1) == way[way.size - 1]
 }
 
 proof fn search_finds_lowest(
@@ -88,8 +83,6 @@ proof fn search_finds_lowest(
 
   prove every lower in 2..number {
     not is_free(rule, earlier, numbered_beside(other, file.names, lower))
-  } by {
-    spellings_share_numbers(rule, earlier, other, file, lower)
   }
 
   prove range_list(0, Int.max_value())[number] == number
