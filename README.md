@@ -73,8 +73,8 @@ rules.
 U+0000 to U+001F, U+007F to U+009F, U+2028 to U+202E or U+2066 to U+2069, and each of the direction
 marks U+061C, U+200E and U+200F, is written with four upper-case hex digits, as in `<U+001B>`. Every
 other is left as it is. The name, path or root that an error carries as a value stays exact, and so
-does the text of a path, a root, a share, an entry or an accepted verdict, so take care in printing
-those. A name that really contains `<U+001B>` can only be told apart by that value.
+does the text of a path, a root, a share, an entry, or an accepted or renamed verdict, so take care
+in printing those. A name that really contains `<U+001B>` can only be told apart by that value.
 
 **Give `join_inside` a path that you don't trust just as it was parsed.** Simplifying it first can
 cancel a flaw: `1:\..\a` is refused, but it simplifies to `a`, which isn't.
@@ -118,6 +118,7 @@ listed any number of times.
 | `is_loose: true` | Under a POSIX target, matches names by Unicode's canonical caseless match, as for a Mac. Otherwise they have to be identical. Under a Windows target they always match by Unicode's simple case folding. |
 | `longest_name: n` | Limits each name below the target. There's no limit by default. |
 | `longest_path: n` | Limits the whole text of a path. There's no limit by default. |
+| `keep_both: true` | Gives a file a numbered name where it would be refused as the same file. It's off by default. See below. |
 
 Lengths count UTF-16 units on Windows and UTF-8 bytes on POSIX, in the path as it would be returned,
 and exactly the limit is allowed. An entry gets the first `Refusal` that applies:
@@ -134,6 +135,41 @@ and exactly the limit is allowed. An entry gets the first `Refusal` that applies
 overwrite a file that was there before, or lead through a link. On Windows, `PROGRA~1` may open the
 folder that an earlier entry made as `Program Files`. Names are matched by Unicode 17's tables, and
 a volume's own may differ.
+
+### Keeping both files
+
+With `keep_both: true`, a file whose place an earlier file has gets the verdict `:renamed`. That
+carries the `path` to write, and the `position` of the entry that had its name. So write the renamed
+paths as well as the `:accepted` ones.
+
+```stet
+test "keeping both" {
+  out = parse(:windows, `C:\out`)
+  names = ["net/xt_MARK.h", "net/xt_mark.h", "NET/XT_MARK.H"]
+  entries = names.map(name => purepath.Entry { path: parse(:posix, name), kind: :file })
+
+  lines = out.plan(entries, keep_both: true).map(verdict => match verdict {
+    :accepted(path) => "write {path}"
+    :renamed(renaming) => "write {renaming.path}, as {names[renaming.position]} has its name"
+    :refused(refusal) => "skip: {refusal}"
+  })
+
+  expect lines == [
+    `write C:\out\net\xt_MARK.h`,
+    `write C:\out\net\xt_mark (2).h, as net/xt_MARK.h has its name`,
+    `write C:\out\net\XT_MARK (3).H, as net/xt_MARK.h has its name`,
+  ]
+}
+```
+
+The file stays in its folder and keeps its own spelling. It gets the lowest number from 2 whose name
+no earlier file or folder has. The number goes before the last dot, as in `a.tar (2).gz`, or at the
+end if there's no dot after the first character, as in `.profile (2)`.
+
+Folders are never numbered, and the other refusals stay. If the number would make the name or the
+path too long, the file is still refused as `:same_file`. A renamed file counts as accepted, so it
+wins over a later entry that's really called `a (2)`: a file of that name becomes `a (2) (2)`, and a
+folder is refused.
 
 ## What's proved
 
@@ -179,13 +215,16 @@ even if it has a flaw. Windows names are compared without regard to ASCII case.
 - A simplified path leads to the same place, and has `..` only at the start, and not after a root
   that's the top of a tree.
 
-**Plans**
+**Plans,** where a renamed file counts as accepted
 - No accepted file has another accepted path at its place or below it, with names matched by
   Unicode's definitions.
 - Every accepted path is inside the target, has no flaw, and is within the limits.
+- An entry is renamed only with `keep_both`, and only if it's a file whose place the earlier entry
+  that it names has, as a file. It stays in that folder, and only a number is added to its name.
 - Each entry gets exactly the verdict that the rules above give it: the path with each folder's
-  first spelling, or the first refusal that applies, with the values that it should carry. That
-  depends only on the entry and on those before it.
+  first spelling, the name with the lowest free number, or the first refusal that applies, with the
+  values that it should carry. That depends only on the entry and on those before it. With
+  `keep_both` and loose matching together, this rests on a fact that's only tested, as noted below.
 
 **Errors**
 - The text of an error, a problem, a flaw or a refusal never has one of the characters listed above.
@@ -204,7 +243,10 @@ disk, a clock or anything else on the machine.
 - Which flaw is reported for a name that has several, which component a failed conversion names if
   several have flaws, and the wording of the errors.
 - The speed of a containment check, on very long names and very deep paths, and that a plan's time
-  grows in step with the paths given and returned. A million files take about a second.
+  grows in step with the paths given and returned. A million files take about a second, even if they
+  all have one name and are numbered.
+- That names which match loosely still match once they have the same number. It's tried with every
+  Unicode character and with generated names, and it's proved for the other two kinds of matching.
 - The examples above, which test/readme.sh runs in a new project, and that such a project can print
   each public type.
 
