@@ -79,13 +79,17 @@ in printing those. A name that really contains `<U+001B>` can only be told apart
 **Give `join_inside` a path that you don't trust just as it was parsed.** Simplifying it first can
 cancel a flaw: `1:\..\a` is refused, but it simplifies to `a`, which isn't.
 
-**Text can't show what's on a disk.** A symbolic link under the base can still lead out of it, and a
-link or a short name such as `PROGRA~1` can lead into it. So use `is_inside` to allow a path, and
-don't take `false` as proof that it's somewhere else. Windows names are matched in any ASCII case,
-so in a folder that tells cases apart, as under `\\wsl$`, `DATA\x` still counts as inside `data`.
-What `join_inside` returns is spelled as the base is, so it's safe from that. Paths are converted
-one at a time, so `a` and `A` both convert, though Windows would keep them in one file. `plan`
-catches that.
+**Text can't show what's on a disk.** A symbolic link under the base can still lead out of it. A
+link or a short name such as `PROGRA~1` can also lead into it, so don't take `false` from
+`is_inside` as proof that a path is somewhere else.
+
+**Open the path that `join_inside` returns, and not the one that you checked.** `is_inside` accepts
+`/tmp/link/../../data/x` under `/data`, though the link can send it elsewhere. It also accepts
+`DATA\x` under `data` on Windows, even in a folder that tells cases apart, as under `\\wsl$`. What
+`join_inside` returns starts with the base's own spelling, so it's safe from both.
+
+Paths are converted one at a time, so `a` and `A` both convert, though Windows would keep them in
+one file. `plan` catches that.
 
 ## Planning a list
 
@@ -173,12 +177,13 @@ folder is refused.
 
 ## What's proved
 
-Where a path leads is worked out in a tree with no links, and each name is taken as it's written,
-even if it has a flaw. Windows names are compared without regard to ASCII case.
+The proofs are about text, and not about a real disk. They assume that there are no links or short
+names anywhere, and take each name as it's written, even if it has a flaw. Containment matches
+Windows names in any ASCII case, and a plan matches names as its options say above.
 
 **Text**
-- Every path's text parses back to that same path, so no name turns into a root. That carries the
-  rest of this list over to the text, for a reader that agrees with `parse`.
+- Every path's text parses back to that same path, so no name turns into a root. The rules below
+  therefore hold for a printed path, in any program that reads it as `parse` does.
 - POSIX text that isn't empty always parses. It's absolute if it starts with a slash, and its
   components are what's between the slashes, apart from what's empty or `.`.
 - A path's root belongs to its dialect, and `is_absolute` follows the table above. A verbatim path
@@ -191,20 +196,21 @@ even if it has a flaw. Windows names are compared without regard to ASCII case.
 **Containment**
 - If `relative_to` or `is_inside` accepts a path, it has the base's root, and ends in the base's
   folder or below it by whole components, whatever the current folder is. Neither has a flaw.
-- A path with the base's dialect and root is outside if its steps never reach the base, and escapes
-  if they then climb above it. Otherwise it's accepted, unless it or the base has a flaw. The parent
-  steps of the base itself aren't held against a path that starts with its components.
-- A path with the base's dialect, root and names, and no `..` or flaw, is never refused.
+- A path with the base's dialect and root is outside if it never reaches the base. It escapes if it
+  reaches the base and then climbs above it, even if it comes back. Otherwise it's accepted, unless
+  it or the base has a flaw. A `..` in the base isn't an escape, if the path starts the same way.
+- A path that's written as the base and then more names, with no `..` or flaw, is never refused.
 - `join_inside` only returns the base followed by names that aren't `..`, with no flaw in either.
-- It puts a relative path, in either dialect, where its steps lead from the base. It refuses one
-  just when that doesn't convert or climbs out, or when it or the base has a flaw. `C:b` under a
-  base on drive C is treated the same way. Any other path is refused if it's in the other dialect,
-  and otherwise gets the verdict of `relative_to`, with `\b` on the base's drive or share.
+- `join_inside` puts a relative path, in either dialect, where it leads from the base. It fails just
+  when the path doesn't convert or climbs out, or when the path or the base has a flaw. `C:b` counts
+  as relative under a base on drive C.
+- `join_inside` refuses any other path that's in the other dialect. In the base's dialect, it
+  accepts or refuses one as `relative_to` does, taking `\b` to be on the base's drive or share.
 - `rebase` puts the names below `from` below `to`, unchanged. It fails just when `relative_to` does,
   or when one of those names or of `to`'s has a flaw in `to`'s dialect.
 - When one of these calls fails for a flaw, it names a component that really has that flaw.
-  `relative_to` names the path's first, or else the base's. For a path that converts and goes on
-  from the base, `join_inside` names the base's first, or else the path's.
+  `relative_to` names the first one, looking in the path and then in the base. For a relative path
+  that converts, `join_inside` looks in the base first.
 
 **Joining, converting and simplifying**
 - `join` fails just when converting the second path does. It follows NOTES.md's rules for `C:b` and
@@ -212,28 +218,32 @@ even if it has a flaw. Windows names are compared without regard to ASCII case.
 - A conversion keeps the root and every component, and no component has a separator of the target.
   Between two dialects, it succeeds exactly when the path is relative and no component has a flaw in
   either. If one has, the failure names such a component, and otherwise it names the root.
-- A simplified path leads to the same place, and has `..` only at the start, and not after a root
-  that's the top of a tree.
+- A simplified path leads to the same place. It has `..` only at the start, and only if it's
+  relative or like `C:..\a`.
 
 **Plans,** where a renamed file counts as accepted
-- No accepted file has another accepted path at its place or below it, with names matched by
-  Unicode's definitions.
+- No accepted file has another accepted path at its place or below it. Under a POSIX target without
+  `is_loose`, `a` and `A` are two places.
 - Every accepted path is inside the target, has no flaw, and is within the limits.
-- An entry is renamed only with `keep_both`, and only if it's a file whose place the earlier entry
-  that it names has, as a file. It stays in that folder, and only a number is added to its name.
+- Only a file is renamed, only with `keep_both`, and only if an earlier accepted file has its place.
+  It stays in its folder and only gains a number, and its verdict gives the earlier file's position.
 - Each entry gets exactly the verdict that the rules above give it: the path with each folder's
   first spelling, the name with the lowest free number, or the first refusal that applies, with the
-  values that it should carry. That depends only on the entry and on those before it. With
-  `keep_both` and loose matching together, this rests on a fact that's only tested, as noted below.
+  values that it should carry. Later entries never change it. With both `keep_both` and `is_loose`
+  on POSIX, this rule assumes that names which match still do once numbered, which is only tested.
 
 **Errors**
-- The text of an error, a problem, a flaw or a refusal never has one of the characters listed above.
-  A refusal for a failed join reads just as that error does.
+- The text of an error, a problem, a flaw or a refusal never has one of the characters listed under
+  "An error's text is safe to print". A refusal for a failed join reads just as that error does.
 - Escaping writes each of those as its code, and changes nothing else in a message. The wording that
   it's given is only tested.
 
-No call panics, on any text. The compiler also checks, by a limit in package.stet, that none uses a
-disk, a clock or anything else on the machine.
+No call panics, on any text, unless memory runs out. A hostile list can make a plan use a great
+deal, since each clash carries a copy of the earlier path: 32 KB of names has taken 2.4 GB. So for a
+list that you don't trust, set a low `longest_path` and limit the number of entries.
+
+The compiler also checks, by a limit in package.stet, that no call uses a disk, a clock or anything
+else on the machine.
 
 ## What's only tested
 
