@@ -50,3 +50,78 @@ These follow the written rules, but could hurt a user. The worst is first.
    is NOTES.md's open question.
 8. **Simplifying can hide a flaw.** `1:\..\a`, which Windows reads as on a drive, simplifies to `a`,
    and can then be joined inside a folder. README.md warns of this.
+
+## 2027-01-07, of 378d83f
+
+**Two bugs, both in importing the package.** No call gave a wrong answer. The gate sees neither.
+
+### Bugs
+
+1. **A program that calls `plan` can't be released.** In a new folder, with `stet 55` as its
+   package.stet, run `stet add DIR you/purepath`, save this as src/main.stet, and run
+   `stet release`.
+
+   ```stet
+   import you/purepath { parse }
+
+   fn main() { Console.print("{parse(:posix, "/out").plan([]).size}") }
+   ```
+
+   It should be released, since SPEC.md asks for "a package that other programs import", README.md
+   says to add it this way, and the program has no claim of its own. Instead nothing is built, and
+   it exits with 1:
+
+   ```
+   release: FAILED: 3 claims aren't proved (deps/you.purepath/converting.stet:78,
+   deps/you.purepath/numbering.stet:35, deps/you.purepath/proofs/numbered_keys.stet:80).
+   ```
+
+   A copy of demo/main.stet fails in the same way there. So does the program above with
+   `--fresh --thorough`, after `stet prove deps` (which passes), or with the package marked
+   `trusted`. `stet build` works, and so does a release inside this project. A program that makes
+   any of the other calls is released. The one above was released with the package as of b767003,
+   and already wasn't as of 6d3f415.
+
+2. **An importer can't use the public proof `reads_back`.** In such a project, import `PurePath`
+   too, and have `main` call this:
+
+   ```stet
+   fn again(path: PurePath) -> PurePath {
+     claim succeeds and result == path
+
+     proof purepath.reads_back(path)
+     parse(path.dialect, path.text())
+   }
+   ```
+
+   It should be released, since that's the lemma's own claim, and README.md's first proved rule.
+   Instead the release fails with "the proof obligation on round_trip.stet:20 isn't proved". A claim
+   that rests on `join_inside` was proved. `stet publish` warns `not-assumed` of many more claims.
+
+### What else was tried
+
+- Unpacked 400 lists of 100 awkward POSIX entries onto a real disk, with `keep_both`. Each of the
+  12,328 files that were kept had its own contents at its planned path, and none was outside.
+- Planned the paths from 8,082 plans again, under verbatim, relative and other odd targets. All were
+  accepted unchanged. A development build and an optimized one agreed on 10,000 plans.
+- Ran 167 cases from Go's tests of Windows paths. Each difference follows a written rule.
+- Planned Unicode 17's case pairs, from Rust's tables. As before, only `ı` and `I` stay apart.
+- Timed paths of 2 million components, a message with 2 million escapes, and lists of up to 500,000
+  files that share long prefixes or clash in every folder. The slowest took 1.1 seconds.
+- Tried to build or edit a `PurePath` from outside, which the compiler refuses.
+
+Nothing was tried on Windows or a Mac, or as JavaScript.
+
+### For the owner to decide
+
+The eight questions above are still open. These two also follow the written rules.
+
+9. **The limits don't always measure what a system does.** With the demo's 255 and 259, a folder
+   whose path has 259 units is accepted, though Windows documents 247 for making one. Under the
+   target `.`, so is a path of 259, to which Windows adds the current folder. With `is_loose` and a
+   limit of 255, a name of 86 Chinese characters is refused as 258 bytes, though HFS+ allows 255
+   UTF-16 units. Should README.md warn of these, or should a plan have more options?
+10. **A plan accepts a name that Stet can't write,** which adds to question 5. `caf`, U+10FEC3 and
+    U+10FEA9 is Stet's escaped form of the bytes of `café`. A POSIX plan accepts both names, and
+    `io.save` then fails on the escaped one as invalid. No file was overwritten. Should README.md
+    say to pass an archive's names through `decode_file_name`?
