@@ -2,18 +2,13 @@
 # Checks that an importer can print each public type. The package's own tests can't show that, since
 # they're allowed to print a type by its parts.
 set -eu
+. test/support/importer.sh
 
 types=$(sed -nE 's/^pub (type|data) ([A-Za-z0-9]+).*/\2/p' \
   purepath.stet $(grep -l '^part of purepath$' ./*.stet))
 [ -n "$types" ] || { echo "found no public types" >&2; exit 1; }
 
-package=$PWD
-project=$(mktemp -d)
-trap 'rm -rf "$project"' EXIT
-cd "$project"
-
-grep '^stet ' "$package/package.stet" > package.stet
-stet add "$package" you/purepath
+new_importer
 
 {
   echo 'import you/purepath'

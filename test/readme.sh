@@ -2,14 +2,9 @@
 # Runs README.md's example as a user would: in a new project, which adds this package and grants it
 # nothing.
 set -eu
+. test/support/importer.sh
 
-package=$PWD
-project=$(mktemp -d)
-trap 'rm -rf "$project"' EXIT
-cd "$project"
-
-grep '^stet ' "$package/package.stet" > package.stet
-stet add "$package" you/purepath
+new_importer
 
 awk '/^```/ { is_example = ($0 == "```stet"); next } is_example' "$package/README.md" > tour.stet
 grep -q '^test "' tour.stet || { echo "README.md has no example to run" >&2; exit 1; }
