@@ -10,3 +10,15 @@ new_importer() {
   grep '^stet ' "$package/package.stet" > package.stet
   stet add "$package" you/purepath
 }
+
+# Releases the program on standard input in a new project, and checks that it prints $1. A user's
+# machine has none of this one's proofs, so the cache is left out.
+expect_release() {
+  source=$(cat)
+  new_importer
+  mkdir src
+  printf '%s\n' "$source" > src/main.stet
+  stet release --fresh
+  out/main > printed
+  printf '%s\n' "$1" | diff - printed
+}
