@@ -43,8 +43,10 @@ pub fn Places.longest_overlap(self, way: [Text]) -> Overlap? {
   if reached.depth > 0 { reached } else { none }
 }
 
-// Records the way of the next entry, which is at `position`.
-pub fn Places.add(edit self, position: Size, way: [Text]) {
+// Records the way of the next entry, which is at `position`. If this were `pub`, every program that
+// plans would have to prove its `proved require` to be released, and all that the planner claims
+// too.
+internal fn Places.add(edit self, position: Size, way: [Text]) {
   proved require position == @ways.size
 
   claim @ways == old @ways + [way]
