@@ -124,7 +124,7 @@ spec fn is_reserved(name: [u8]) -> Bool {
 
 // Two spellings of one name have a flaw together, or not at all.
 pub proof fn flaws_ignore_case(dialect: Dialect, a: Str, b: Str) {
-  require are_same(dialect, a, b)
+  require a.size <= Size.max_items(), b.size <= Size.max_items(), are_same(dialect, a, b)
 
   claim (flaw_in(dialect, a) is none) == (flaw_in(dialect, b) is none)
 

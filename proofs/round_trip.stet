@@ -1,8 +1,9 @@
-// Why a printed path reads back as itself.
+// Why a printed path reads back as itself. Each lemma that passes a text to code says that it fits
+// in memory, since the prover doesn't infer that for an importer.
 part of purepath
 
 proof fn plain_reads_back(path: PurePath, text: Str) {
-  require not path.is_verbatim, text == spelling_of(path)
+  require not path.is_verbatim, text == spelling_of(path), text.size <= Size.max_items()
 
   claim parse(path.dialect, text) == path
 
@@ -11,7 +12,7 @@ proof fn plain_reads_back(path: PurePath, text: Str) {
 }
 
 proof fn verbatim_reads_back(path: PurePath, text: Str) {
-  require path.is_verbatim, text == spelling_of(path)
+  require path.is_verbatim, text == spelling_of(path), text.size <= Size.max_items()
 
   claim parse(path.dialect, text) == path
 
@@ -43,7 +44,7 @@ spec fn can_follow(dialect: Dialect, root: Root, tail: [u8]) -> Bool {
 
 proof fn root_reads_back(dialect: Dialect, root: Root, tail: [u8], text: Str) {
   require roots.belongs_to(dialect, root), can_follow(dialect, root, tail)
-  require text == roots.spelling_of(root) + tail
+  require text == roots.spelling_of(root) + tail, text.size <= Size.max_items()
 
   claim roots.split_root(dialect, text).0 == root by { cases root }
   claim components_in(dialect, roots.split_root(dialect, text).1)

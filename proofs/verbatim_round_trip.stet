@@ -6,7 +6,7 @@ pub proof fn reads_back(root: Root, components: [Text], text: Str) {
   spec joined = components.join(`\`)
 
   require root is :drive(_) | :share(_), roots.belongs_to(:windows, root)
-  require are_names(components), text == spelling_of(root) + joined
+  require are_names(components), text == spelling_of(root) + joined, text.size <= Size.max_items()
 
   claim to_plain(text) is some(plain) and plain == roots.spelling_of(root) + joined by {
     cases root
