@@ -95,6 +95,6 @@ spec fn is_below(folder: PurePath, below: [Text], path: PurePath) -> Bool {
 // Whether each of these is a name that leads one level down, and has no flaw.
 spec fn are_plain(dialect: Dialect, below: [Text]) -> Bool {
   every name in below {
-    is_one_component(dialect, name) and name != ".." and names.flaw_in(dialect, name) is none
+    is_one_component(dialect, name) and name != ".." and names.is_plain_name(dialect, name)
   }
 }

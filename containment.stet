@@ -289,7 +289,7 @@ spec fn has_no_flaw(dialect: Dialect, components: [Text]) -> Bool {
 }
 
 spec fn first_flawed(dialect: Dialect, components: [Text]) -> Text? {
-  at = try components.find_where(component => names.flaw_in(dialect, component) is not none)
+  at = try components.find_where(name => name != ".." and not names.is_plain_name(dialect, name))
   components[at]
 }
 

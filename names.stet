@@ -100,7 +100,7 @@ fn is_device_name(name: Str) -> Bool {
 
 // The rest of this file says the same for the claims. Keep it apart from the code above, so that
 // one slip can't change both.
-spec fn is_plain_name(dialect: Dialect, name: [u8]) -> Bool {
+pub spec fn is_plain_name(dialect: Dialect, name: [u8]) -> Bool {
   (every byte in name { is_plain_byte(dialect, byte) })
     and (dialect is :posix or not (is_reserved(name) or ends_with_dot_or_space(name)))
 }

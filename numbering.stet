@@ -29,10 +29,10 @@ pub spec fn stem_size(name: [u8]) -> Int {
 }
 
 pub proof fn adds_no_flaw(dialect: Dialect, name: Str, number: Int, renamed: Str) {
-  require names.flaw_in(dialect, name) is none, name != "..", number >= 0
+  require names.is_plain_name(dialect, name), number >= 0
   require renamed == numbered(name, number)
 
-  claim names.flaw_in(dialect, renamed) is none
+  claim names.is_plain_name(dialect, renamed)
 
   prove every byte in renamed.bytes { names.is_plain_byte(dialect, byte) }
 

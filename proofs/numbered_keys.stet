@@ -75,9 +75,14 @@ proof fn folding_keeps_dots(chars: [Int]) {
   }
 }
 
-// Only the first two planes of Unicode have case. The prover tries each of their characters.
+// Only the first two planes of Unicode have case. The prover tries each of their characters, and
+// needs the first plane in three parts to finish without a saved proof, as it must for an importer.
 proof fn first_plane_keeps_dots(code: u16) {
-  claim (forms.apply_mapping(:fold, [Int(code)]) == ['.']) == (code == '.')
+  spec folds_to_dot = forms.apply_mapping(:fold, [Int(code)]) == ['.']
+
+  claim if code < 0x600 { folds_to_dot == (code == '.') }
+  claim if 0x600 <= code < 0x3000 { not folds_to_dot }
+  claim if code >= 0x3000 { not folds_to_dot }
 }
 
 proof fn second_plane_keeps_dots(code: u16) {
