@@ -27,6 +27,8 @@
     entries never change a verdict.
 12. A plan renames a file only if `keep_both` is on and an earlier accepted file has its place, and
     only the number is added to its name. A renamed file counts as accepted in every other rule.
+13. A program that imports the package can be released, whichever of its calls or public proofs it
+    uses.
 
 ## Other rules
 - POSIX reads `//a` as `/a`, as Linux and macOS do.

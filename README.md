@@ -259,6 +259,9 @@ else on the machine.
   Unicode character and with generated names, and it's proved for the other two kinds of matching.
 - The examples above, which test/readme.sh runs in a new project, and that such a project can print
   each public type.
+- That a program which imports the package can be released. test/every_call.sh releases one that
+  makes a claim about each call, cites `reads_back` and `accepts_ordinary_paths`, and says
+  `must not panic`.
 
 Plans are also compared with a slow model. The proofs take Stet's Unicode tables as given.
 

@@ -115,11 +115,23 @@ pub spec fn is_plain_byte(dialect: Dialect, byte: u8) -> Bool {
 spec fn ends_with_dot_or_space(name: [u8]) -> Bool { name.ends_with(".") or name.ends_with(" ") }
 
 spec fn is_reserved(name: [u8]) -> Bool {
-  stem = name.cut('.').0.trim_end_chars(" ").lower_ascii()
+  stem = lower_stem(name)
   stem is "con" | "prn" | "aux" | "nul" | "conin$" | "conout$"
     or stem is "com1" | "com2" | "com3" | "com4" | "com5" | "com6" | "com7" | "com8" | "com9"
     or stem is "lpt1" | "lpt2" | "lpt3" | "lpt4" | "lpt5" | "lpt6" | "lpt7" | "lpt8" | "lpt9"
     or stem is "com¹" | "com²" | "com³" | "lpt¹" | "lpt²" | "lpt³"
+}
+
+// The planner's `proved require` lines reach this, so it can't call code, even `lower_ascii`. They
+// would then assume that the code returns, which an importer's `must not panic` doesn't accept.
+spec fn lower_stem(name: [u8]) -> [u8] {
+  opaque
+
+  claim result == name.cut('.').0.trim_end_chars(" ").lower_ascii()
+
+  head = name.cut('.').0
+  last = head.find_last_where(byte => byte != ' ') else return []
+  head[..=last].map(byte => if 'A' <= byte <= 'Z' { byte + 32 } else { byte })
 }
 
 // Two spellings of one name have a flaw together, or not at all.
