@@ -218,3 +218,10 @@ test "a large entry doesn't slow the short ones that meet it" {
   entries = [file("top/" + large)] + List.filled(50_000, folder("TOP"))
   expect accepts_all(posix("/out").plan(entries, is_loose: true))
 }
+
+test "every clash with one entry reads the same" {
+  expected = `the path is a file where entry 0, "/o/a/a/x", has or needs a folder`
+  for verdict in posix("/o").plan(files(["a/a/x", "a", "a"]))[1..] {
+    expect verdict is :refused(refusal) and "{refusal}" == expected
+  }
+}
