@@ -4,6 +4,9 @@
 - With `keep_both`, which refusal is due to a file whose numbered name or path would be too long?
   The ticket says only that it's "still refused". It keeps the refusal that it has with the option
   off, as the same file, since its own name and path are within the limits.
+- Does rule 14 allow the one copy of an entry's path that its first clash makes? It's taken to,
+  since those copies are never more than the accepted paths. Sharing the accepted verdict's own path
+  would save it, but would change the type of `:accepted` for every caller.
 
 ## Rules that must always hold
 1. A path that's said to be under a folder really is, by whole components: `/data2` is never inside
@@ -29,6 +32,8 @@
     only the number is added to its name. A renamed file counts as accepted in every other rule.
 13. A program that imports the package can be released, whichever of its calls or public proofs it
     uses.
+14. A clash takes no more memory because the earlier entry's path is long. All of the clashes with
+    one entry share a single copy of its path.
 
 ## Other rules
 - POSIX reads `//a` as `/a`, as Linux and macOS do.
@@ -90,5 +95,6 @@
 - A number is free if no earlier accepted entry has or needs the numbered name's place, as a file or
   as a folder. A renamed file then takes that place, even from a later entry that's really called
   that.
-- A plan's time grows in step with the size of the paths given and returned. So a long target is
-  paid for once, and again only by a verdict that carries some of it.
+- A plan's time grows in step with the size of the paths given and returned, counting a path that
+  clashes share just once. So a long target is paid for once, and again only by a verdict that
+  carries its own copy of some of it.

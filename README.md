@@ -108,6 +108,9 @@ test "a plan" {
     and clash.kind == :same_file
     and "{clash}" == `the path is the same file as entry 0, "C:\out\net\xt_MARK.h"`
 
+  // The earlier path is shared between clashes, so compare it by its `.value`.
+  expect verdicts[1] is :refused(:clash(clash)) and verdicts[0] == :accepted(clash.path.value)
+
   // A folder keeps its first spelling, so write to the path that you're given.
   expect verdicts[2] is :accepted(path) and "{path}" == `C:\out\net\ipv4.h`
 }
@@ -134,6 +137,11 @@ and exactly the limit is allowed. An entry gets the first `Refusal` that applies
 | `:name_too_long(long)` | A name is too long. | The first such `name`, its `length` and the `limit` |
 | `:path_too_long(long)` | The path is too long. | Its `length` and the `limit` |
 | `:clash(clash)` | An accepted entry is in the way. | The earliest such entry's `position` and `path`, and a `kind`: `:same_file`, `:file_on_folder` if that entry has or needs a folder here, or `:folder_on_file` if that entry is a file where this one is or needs a folder |
+
+**A clash's `path` is a `Frozen<PurePath>`,** so that all of the clashes with one entry share a
+single copy. Print it, pass it, or use its fields and methods as you would any path's. To compare it
+with a `PurePath`, write `clash.path.value`, and to build a `Clash` yourself, `Frozen.of(path)`. A
+`const` can't hold a `Frozen`, so it can't hold a verdict.
 
 **A plan can't see what's already on the disk, links or short names.** An accepted path may
 overwrite a file that was there before, or lead through a link. On Windows, `PROGRA~1` may open the
@@ -238,9 +246,7 @@ Windows names in any ASCII case, and a plan matches names as its options say abo
 - Escaping writes each of those as its code, and changes nothing else in a message. The wording that
   it's given is only tested.
 
-No call panics, on any text, unless memory runs out. A hostile list can make a plan use a great
-deal, since each clash carries a copy of the earlier path: 32 KB of names has taken 2.4 GB. So for a
-list that you don't trust, set a low `longest_path` and limit the number of entries.
+No call panics, on any text, unless memory runs out.
 
 The compiler also checks, by a limit in package.stet, that no call uses a disk, a clock or anything
 else on the machine.
@@ -255,6 +261,8 @@ else on the machine.
 - The speed of a containment check, on very long names and very deep paths, and that a plan's time
   grows in step with the paths given and returned. A million files take about a second, even if they
   all have one name and are numbered.
+- That the clashes with one entry share its path, which is copied just for the first of them. A file
+  that's 16,000 folders deep and 16,000 clashes with it take about 10 MB.
 - That names which match loosely still match once they have the same number. It's tried with every
   Unicode character and with generated names, and it's proved for the other two kinds of matching.
 - The examples above, which test/readme.sh runs in a new project, and that such a project can print

@@ -75,6 +75,9 @@ type Planner {
   // Where the last search for a number ended, by the position of the file that had the name. All
   // spellings of a name share one, or many copies would each try every number from 2.
   next_numbers: Map<Size, Number> = Map(),
+
+  // The paths that clashes have carried so far, by the position of the entry that was in the way.
+  shared_paths: Map<Size, Frozen<PurePath>> = Map(),
 }
   claim every occupant in @earlier { is_sound(@target.path.dialect, occupant) }
   claim @taken.ways.size == @earlier.size
@@ -87,6 +90,9 @@ type Planner {
       and if survives_numbering(@matching) {
         is_used_below(@matching, @earlier, @earlier[position], next)
       }
+  }
+  claim every position, path in @shared_paths {
+    position < @earlier.size and is_below(@target.path, @earlier[position].names, path)
   }
 
 type Number = Int where it >= 2
@@ -163,7 +169,20 @@ fn Planner.place(edit self, entry: Entry) -> (Occupant, Size?) fails Refusal {
     return (renamed, position)
   }
 
-  fail :clash(Clash { kind, position, path: @target.with_names(@earlier[position].names) })
+  fail :clash(Clash { kind, position, path: @shared_path(position) })
+}
+
+// Returns an earlier entry's path, which is only built for the first clash with it.
+fn Planner.shared_path(edit self, position: Size) -> Frozen<PurePath> {
+  proved require position < @earlier.size
+
+  claim @rules() == (old self).rules() and @earlier == old @earlier
+  claim is_below(@target.path, @earlier[position].names, result)
+
+  if @shared_paths.get(position) is some(known) { return known }
+  path = Frozen.of(@target.with_names(@earlier[position].names))
+  @shared_paths[position] = path
+  path
 }
 
 // Returns a file with the lowest number that's free, or none if that makes it too long. The earlier

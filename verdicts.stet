@@ -78,7 +78,8 @@ LongPath is Shown {
 }
 
 // The earliest accepted entry that's in the way: its position in the list, from 0, and its path.
-pub data Clash { kind: ClashKind, position: Size, path: PurePath }
+// Many short entries can clash with one long path, so they share it.
+pub data Clash { kind: ClashKind, position: Size, path: Frozen<PurePath> }
 
 pub type ClashKind =
   | same_file

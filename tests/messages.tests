@@ -69,7 +69,7 @@ fn expect_quoted(name: Str) {
     == "the name \"{quoted}\" has length 2, and the limit is 1"
 
   path = posix("/" + name)
-  expect "{Refusal.clash(Clash { kind: :same_file, position: 0, path })}"
+  expect "{Refusal.clash(Clash { kind: :same_file, position: 0, path: Frozen.of(path) })}"
     == "the path is the same file as entry 0, \"{path.text().char_list().map(shown).join("")}\""
 }
 

@@ -172,7 +172,9 @@ test "a clash escapes the earlier path in its text, and carries it exactly" {
     and "{refusal}" == `the path is the same file as entry 0, "/out/a<U+001B><U+200F>"`
 }
 
-fn clash_text(kind: ClashKind) -> Text { "{Clash { kind, position: 7, path: posix("/a") }}" }
+fn clash_text(kind: ClashKind) -> Text {
+  "{Clash { kind, position: 7, path: Frozen.of(posix("/a")) }}"
+}
 
 test clash_text {
   :file_on_folder => `the path is a file where entry 7, "/a", has or needs a folder`

@@ -77,7 +77,7 @@ fn Rules.verdict(self, accepted: [Accepted], entry: Entry) -> Verdict {
 
   for other in accepted {
     if @clash_with(entry.kind, below, other) is some(kind) {
-      return :refused(:clash(Clash { kind, position: other.position, path: other.path }))
+      return samples.clash(kind, other.position, other.path)
     }
   }
 

@@ -47,7 +47,7 @@ pub fn folder(text: Str) -> Entry { Entry { path: posix(text), kind: :folder } }
 pub fn files(texts: [Str]) -> List<Entry> { texts.map(file) }
 
 pub fn clash(kind: ClashKind, position: Size, path: PurePath) -> Verdict {
-  :refused(:clash(Clash { kind, position, path }))
+  :refused(:clash(Clash { kind, position, path: Frozen.of(path) }))
 }
 
 pub fn long_name(name: Str, length: Int, limit: Size) -> Verdict {
