@@ -88,6 +88,13 @@ link or a short name such as `PROGRA~1` can also lead into it, so don't take `fa
 `DATA\x` under `data` on Windows, even in a folder that tells cases apart, as under `\\wsl$`. What
 `join_inside` returns starts with the base's own spelling, so it's safe from both.
 
+**A name is the text that's given, and no character stands for a raw byte.** A POSIX name needn't be
+UTF-8, so pass its bytes through `system.decode_file_name` before you parse it. That escapes each
+stray byte as a character from U+10FE80 to U+10FEFF, which is an ordinary one here. So such a name
+converts to Windows in its escaped form, and is measured in that form: 64 stray bytes have length
+256 on POSIX. Decode every name that way, even one that's valid UTF-8. Otherwise a plan may accept a
+name that can't be written, since it has escapes that no bytes decode to.
+
 Paths are converted one at a time, so `a` and `A` both convert, though Windows would keep them in
 one file. `plan` catches that.
 

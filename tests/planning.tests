@@ -133,6 +133,13 @@ test "lengths count UTF-16 units on Windows and bytes on POSIX" {
     == [:accepted(posix("/out/éé")), long_name("ééé", 6, 4)]
 }
 
+test "a stray byte's escape is measured and converted as the character that it is" {
+  stray = "\u{10fee9}"
+  expect posix("/out").plan(files([stray.repeat(64), stray.repeat(63)]), longest_name: 255)
+    == [long_name(stray.repeat(64), 256, 255), :accepted(posix("/out/" + stray.repeat(63)))]
+  expect posix("caf" + stray).convert(:windows).components == ["caf" + stray]
+}
+
 test "a folder is measured as it was first spelled" {
   expect posix("/out").plan(files(["é/a", "e\u{301}/b"]), is_loose: true, longest_name: 2)
     == [:accepted(posix("/out/é/a")), :accepted(posix("/out/é/b"))]
