@@ -153,7 +153,16 @@ with a `PurePath`, write `clash.path.value`, and to build a `Clash` yourself, `F
 **A plan can't see what's already on the disk, links or short names.** An accepted path may
 overwrite a file that was there before, or lead through a link. On Windows, `PROGRA~1` may open the
 folder that an earlier entry made as `Program Files`. Names are matched by Unicode 17's tables, and
-a volume's own may differ.
+a volume's own may differ. HFS+ also ignores some invisible characters, such as U+200C, and a plan
+doesn't, even with `is_loose`. So two paths that it accepts may be one file there.
+
+**The limits don't always measure what a real system does.**
+- Folders and files have the same limit. So `longest_path: 259` accepts a folder whose path has 259
+  units, though Windows documents 247 for making one.
+- A relative target is measured without the current folder, which Windows adds before it applies its
+  limit. Give an absolute target to count it.
+- Loose matching still counts bytes, though HFS+ counts UTF-16 units. So `longest_name: 255` refuses
+  a name of 86 Chinese characters, which HFS+ allows.
 
 ### Keeping both files
 

@@ -72,6 +72,7 @@ test are_matched {
   "α\u{345}\u{301}", "α\u{301}\u{345}"   => (false, true)  // These need the first decomposition.
   "İ", "i"                               => (false, false)
   "ı", "I"                               => (false, false)
+  "git", "g\u{200c}it"                   => (false, false)  // HFS+ ignores this character.
   "2", "²"                               => (false, false)
   "a", " a"                              => (false, false)
 }
@@ -159,6 +160,16 @@ test "the path limit counts the whole text, with a verbatim prefix" {
   expect target.plan([file("a")], longest_path: 11) == [long_path(12, 11)]
   expect target.plan([folder("."), file(".")], longest_path: 9)
     == [long_path(10, 9), :refused(:file_at_target)]
+}
+
+test "the limits keep their rules where a real system's differ" {
+  long = "a".repeat(252)
+  expect accepts_all(windows(`C:\out`).plan([folder(long)], longest_path: 259))
+  expect accepts_all(windows(".").plan([file("folder/" + long)], longest_path: 259))
+
+  chinese = "字".repeat(86)
+  expect posix("/out").plan([file(chinese)], is_loose: true, longest_name: 255)
+    == [long_name(chinese, 258, 255)]
 }
 
 test "the name limit is on the first long name below the target that isn't canceled" {
