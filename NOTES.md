@@ -1,9 +1,6 @@
 # Notes
 
 ## Open questions
-- With `keep_both`, which refusal is due to a file whose numbered name or path would be too long?
-  The ticket says only that it's "still refused". It keeps the refusal that it has with the option
-  off, as the same file, since its own name and path are within the limits.
 - Does rule 14 allow the one copy of an entry's path that its first clash makes? It's taken to,
   since those copies are never more than the accepted paths. Sharing the accepted verdict's own path
   would save it, but would change the type of `:accepted` for every caller.
@@ -88,7 +85,8 @@
 - A clash names the earliest accepted entry that it clashes with, by its position among all of the
   entries, from 0, and carries that entry's accepted path.
 - With `keep_both`, a file that would be refused as the same file is renamed, unless its numbered
-  name or path is over a limit. A name is never shortened to fit, and a folder is never numbered.
+  name or path is over a limit, when it's still refused as the same file. A name is never shortened
+  to fit, and a folder is never numbered.
 - The numbered name is the file's own, with ` (2)` or the lowest free number above it put before its
   last dot, or at the end if it has no dot after its first character. So `a.` gives `a (2).`, and
   `a (2)` gives `a (2) (2)`.

@@ -78,6 +78,14 @@ test "a file that its number would make too long is still refused as the same fi
   expect posix("/out").plan(entries, longest_path: 10, keep_both: true)[8..] == expected
 }
 
+test "a numbered name may be exactly as long as the limit" {
+  entries = files(["ab", "AB"])
+  expect windows(`C:\out`).plan(entries, longest_name: 5, keep_both: true)[1]
+    == clash(:same_file, 0, windows(`C:\out\ab`))
+  expect windows(`C:\out`).plan(entries, longest_name: 6, keep_both: true)[1]
+    == renamed(windows(`C:\out\AB (2)`), 0)
+}
+
 test "a refused file leaves its number for a shorter spelling" {
   entries = files(["é", "e\u{301}", "É"])
   expect posix("/out").plan(entries, is_loose: true, longest_name: 6, keep_both: true)[1..]
