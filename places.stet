@@ -44,8 +44,7 @@ pub fn Places.longest_overlap(self, way: [Text]) -> Overlap? {
 }
 
 // Records the way of the next entry, which is at `position`. If this were `pub`, every program that
-// plans would have to prove its `proved require` to be released, and all that the planner claims
-// too.
+// plans would have to prove its `proved require` to be released, and the planner's claims with it.
 internal fn Places.add(edit self, position: Size, way: [Text]) {
   proved require position == @ways.size
 
