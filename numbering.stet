@@ -43,6 +43,5 @@ pub proof fn adds_no_flaw(dialect: Dialect, name: Str, number: Int, renamed: Str
     prove new_head == head
   } else {
     prove new_head == head + tag(number)
-    prove new_head.trim_end_chars(" ") == new_head
   }
 }

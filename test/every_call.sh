@@ -1,5 +1,5 @@
 #!/bin/sh
-# Releases a program that makes a claim about each call, cites each public proof, and must not panic.
+# Releases a program that makes a claim on each call, cites each public proof, and must not panic.
 # Its release has to prove again what the package claims, with less to go on than `stet prove` has.
 set -eu
 . test/support/importer.sh

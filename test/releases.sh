@@ -1,5 +1,5 @@
 #!/bin/sh
-# Releases small programs that import the package. A release proves more than a check or a test does.
+# Releases small programs that import the package. A release proves more than a check or test does.
 set -eu
 . test/support/importer.sh
 
