@@ -1,4 +1,4 @@
-import purepath { Clash, ClashKind, Entry, Refusal, Verdict }
+import purepath { Clash, ClashKind, Entry, PurePath, Refusal, Verdict }
 import ./samples { clash, file, files, folder, long_name, long_path, posix, windows }
 
 fn accepts_all(verdicts: [Verdict]) -> Bool { verdicts.all(verdict => verdict is :accepted(_)) }
@@ -18,6 +18,29 @@ test "a refusal carries the error of joining inside, and reads the same" {
   expect target.join_inside(entry.path) fails reason
     and target.plan([entry]) == [:refused(:not_inside(reason))]
     and "{Refusal.not_inside(reason)}" == "{reason}"
+}
+
+// Returns where a file goes in a Windows folder, or why it can't, once a plan has agreed.
+fn joined_and_planned(folder: Str, path: PurePath) -> Text {
+  verdicts = windows(folder).plan([Entry { path, kind: :file }])
+  joined = windows(folder).join_inside(path) catch reason {
+    expect verdicts == [:refused(:not_inside(reason))]
+    return "{reason}"
+  }
+
+  expect verdicts == [:accepted(joined)]
+  joined.text()
+}
+
+test joined_and_planned {
+  `C:\nul\..\out`, windows("aux")        => `on Windows, "nul" is reserved for a device`
+  `C:\nul\..\out`, windows(`C:\out\aux`) => `on Windows, "aux" is reserved for a device`
+  `C:\nul\..\out`, posix("aux")          => `on Windows, "aux" is reserved for a device`
+  `C:\nul\..\out`, windows(`..\aux`)     => "the path escapes from the base by a parent step"
+  `C:\nul\..\out`, posix("../aux")       => `on Windows, "aux" is reserved for a device`
+  "C:out", windows("c:b")                => `C:out\b`
+  "C:out", windows(`\out\b`)             => "the path and the base have different roots"
+  "C:out", windows(`C:\out\b`)           => "the path and the base have different roots"
 }
 
 test "a folder may lead to the target itself, but a file may not" {
@@ -160,6 +183,13 @@ test "the path limit counts the whole text, with a verbatim prefix" {
   expect target.plan([file("a")], longest_path: 11) == [long_path(12, 11)]
   expect target.plan([folder("."), file(".")], longest_path: 9)
     == [long_path(10, 9), :refused(:file_at_target)]
+}
+
+test "the path limit counts no separator after a target that's only a relative root" {
+  expect windows(".").plan(files(["ab/c", "ab/cd"]), longest_path: 4)
+    == [:accepted(windows(`ab\c`)), long_path(5, 4)]
+  expect windows("C:").plan(files(["ab", "abc"]), longest_path: 4)
+    == [:accepted(windows("C:ab")), long_path(5, 4)]
 }
 
 test "the limits keep their rules where a real system's differ" {

@@ -71,6 +71,18 @@ test "a renamed file keeps its place from a later entry that's really called tha
   ]
 }
 
+test "a clash with a renamed file gives its position among all of the entries, and its new path" {
+  entries = files(["../x", "a", "a", "a (2)/x", "a/y", "a (2)/z"])
+  expect posix("/o").plan(entries, keep_both: true) == [
+    :refused(:not_inside(:escapes)),
+    :accepted(posix("/o/a")),
+    renamed(posix("/o/a (2)"), 1),
+    clash(:folder_on_file, 2, posix("/o/a (2)")),
+    clash(:folder_on_file, 1, posix("/o/a")),
+    clash(:folder_on_file, 2, posix("/o/a (2)")),
+  ]
+}
+
 test "a file that its number would make too long is still refused as the same file" {
   entries = List.filled(10, file("a"))
   expected = [renamed(posix("/out/a (9)"), 0), clash(:same_file, 0, posix("/out/a"))]
@@ -84,6 +96,14 @@ test "a numbered name may be exactly as long as the limit" {
     == clash(:same_file, 0, windows(`C:\out\ab`))
   expect windows(`C:\out`).plan(entries, longest_name: 6, keep_both: true)[1]
     == renamed(windows(`C:\out\AB (2)`), 0)
+}
+
+test "a numbered path may be exactly as long as the limit, with its verbatim prefix" {
+  (target, entries) = (windows(`\\?\UNC\h\s`), files(["a.txt", "A.TXT"]))
+  expect target.plan(entries, longest_path: 21, keep_both: true)[1]
+    == renamed(windows(`\\?\UNC\h\s\A (2).TXT`), 0)
+  expect target.plan(entries, longest_path: 20, keep_both: true)[1]
+    == clash(:same_file, 0, windows(`\\?\UNC\h\s\a.txt`))
 }
 
 test "a refused file leaves its number for a shorter spelling" {

@@ -1,5 +1,5 @@
 import purepath { Problem, Share, parse }
-import ./samples { windows }
+import ./samples { posix, windows }
 
 test "a verbatim path has the root and components of its plain form" {
   drive = windows(`\\?\c:\a\b\`)
@@ -12,7 +12,7 @@ test "a verbatim path has the root and components of its plain form" {
 }
 
 expect not windows(`C:\a`).is_verbatim
-expect samples.posix(`\\?\C:\a`).components == [`\\?\C:\a`]
+expect posix(`\\?\C:\a`).components == [`\\?\C:\a`]
 
 test "a verbatim path can't have what only the plain form would tidy" {
   component = each("", ".", "..", "a/b")
@@ -39,6 +39,17 @@ test "a join stays verbatim, and leaves no parent step for Windows to misread" {
   expect base.join(windows(`D:\..\c`)).text() == `D:\..\c`
   expect base.join_inside(windows("c/../d")).text() == `\\?\C:\a\b\d`
   expect base.join_inside(windows("../c")) fails :escapes
+}
+
+test "a join is verbatim if the path whose root it keeps is" {
+  expect windows(`\\?\C:\a`).join(windows(`c:..\..\b`)).text() == `\\?\C:\b`
+  expect windows(`C:\a`).join(windows(`\\?\D:\b`)).text() == `\\?\D:\b`
+}
+
+test "a path that's rebased onto a verbatim folder is verbatim" {
+  (home, backup) = (posix("/home/ann"), windows(`\\?\UNC\nas\backup\ann`))
+  expect posix("/home/ann/a/../b/c").rebase(home, backup).text() == `\\?\UNC\nas\backup\ann\b\c`
+  expect home.rebase(home, backup).text() == `\\?\UNC\nas\backup\ann`
 }
 
 test "containment sees through the verbatim form" {
