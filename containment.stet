@@ -84,18 +84,9 @@ pub fn PurePath.relative_to(self, base: PurePath) -> PurePath fails NotInside {
 
   if @dialect != base.dialect { fail :different_dialect }
   if not roots.are_same(@root, base.root) { fail :different_root }
-  way_in = @arrival_at(base) else fail :outside
+  below = Base { path: base }.names_down(self, :root)
 
-  // Since this isn't resolved from the top, any step above the base is kept, and comes first.
-  below = steps.resolve(@components[way_in..], false)
-  proof steps.climbing_shows_first(@components[way_in..])
-  if below.first() is some("..") { fail :escapes }
-
-  // C:\a\NUL is a device, and a zero byte or a trailing space can disguise a parent step.
-  if (@first_problem(@dialect) else base.first_problem(@dialect)) is some(problem) {
-    fail :component(problem)
-  }
-
+  spec way_in = way_into(base, self) else 0
   prove every start: [Text] {
     if can_start_in(@root, start) {
       are_alike(
@@ -204,14 +195,7 @@ pub fn PurePath.join_inside(self, other: PurePath) -> PurePath fails NotInside {
     fails reason
   }
 
-  joined = @join_as_written(other) catch e {
-    match e {
-      :component(problem) => fail :component(problem)
-      :root(_) => fail :different_root
-    }
-  }
-
-  PurePath { ..self, components: @components + joined.relative_to(self).components }
+  PurePath { ..self, components: @components + Base { path: self }.names_to_join(other) }
 }
 
 // Moves this path from under one folder to the same place under another, which may be in another
@@ -236,37 +220,6 @@ pub fn PurePath.rebase(self, from: PurePath, to: PurePath) -> PurePath fails Not
   down = @relative_to(from)
   proof steps.names_stay(down.components, false)
   to.join_inside(down)
-}
-
-// Returns how many of this path's components it takes to reach `base`.
-fn PurePath.arrival_at(self, base: PurePath) -> Size? {
-  require roots.are_same(@root, base.root)
-
-  spec from_top = roots.is_top(@root)
-
-  claim if @dialect == base.dialect { result == way_into(base, self) }
-  claim if @components.starts_with(base.components) { result == base.components.size }
-  claim if result is some(count) {
-    count <= @components.size
-      and are_alike(
-        @dialect,
-        steps.resolved(@components[..count], from_top),
-        steps.resolved(base.components, from_top),
-      )
-  }
-
-  // The parent steps that a base is written with, as in /a/../a, aren't an escape from it.
-  if steps.starts_with(@dialect, @components, base.components) {
-    proof steps.alike_walks_resolve_alike(
-      @dialect,
-      @components[..base.components.size],
-      base.components,
-      from_top,
-    )
-    return base.components.size
-  }
-
-  steps.arrival(@dialect, @components, base.simplify().components, roots.is_top(@root))
 }
 
 // How many of a path's components lead to the base: its own, or else the fewest that reach it.

@@ -3,12 +3,12 @@ part of purepath
 
 data Limits { longest_name: Size?, longest_path: Size? }
 
-// Fails if the path that has these names below the base is too long, or one of them is.
-fn Limits.check(self, base: Base, below: [Text]) fails Refusal {
-  claim succeeds == @allow(base.path, below)
-  claim if fails refusal { @are_broken_as(base.path, below, refusal) }
+// Fails if the path that has these names below the target is too long, or one of them is.
+fn Limits.check(self, target: Target, below: [Text]) fails Refusal {
+  claim succeeds == @allow(target.base.path, below)
+  claim if fails refusal { @are_broken_as(target.base.path, below, refusal) }
 
-  dialect = base.path.dialect
+  dialect = target.base.path.dialect
   if @longest_name is some(limit) {
     if below.first_where(name => length_in(dialect, name) > limit) is some(name) {
       fail :name_too_long(LongName { name, length: length_in(dialect, name), limit })
@@ -16,19 +16,19 @@ fn Limits.check(self, base: Base, below: [Text]) fails Refusal {
   }
 
   if @longest_path is some(limit) {
-    length = base.length_with(below)
+    length = target.length_with(below)
     if length > limit { fail :path_too_long(LongPath { length, limit }) }
   }
 }
 
-// Returns the length of the path that has these names below the base, without building it.
-fn Base.length_with(self, below: [Text]) -> Int {
-  claim result == length_of(@path.dialect, spelling_below(@path, below))
+// Returns the length of the path that has these names below the target, without building it.
+fn Target.length_with(self, below: [Text]) -> Int {
+  claim result == length_of(@base.path.dialect, spelling_below(@base.path, below))
 
   if below.is_empty() { return @length }
-  joined = below.join(usual_separator(@path.dialect))
-  proof utf16_join(prefix_of(@path), joined)
-  @prefix_length + length_in(@path.dialect, joined)
+  joined = below.join(usual_separator(@base.path.dialect))
+  proof utf16_join(prefix_of(@base.path), joined)
+  @prefix_length + length_in(@base.path.dialect, joined)
 }
 
 // Returns the text that comes before the first name below a folder.
@@ -82,7 +82,7 @@ spec fn length_of(dialect: Dialect, text: [u8]) -> Int {
   if dialect is :windows { utf16_of_utf8(text).size } else { text.size }
 }
 
-// `Base.with_names` claims that this is the text of the path that it returns.
+// `Target.with_names` claims that this is the text of the path that it returns.
 spec fn spelling_below(folder: PurePath, below: [Text]) -> [u8] {
   if below.size == 0 { return spelling_of(folder) }
   prefix_of(folder) + below.join([spellings.usual_separator(folder.dialect)])

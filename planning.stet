@@ -37,7 +37,7 @@ pub fn PurePath.plan(
   }
 
   var planner = Planner {
-    target: Base.new(self),
+    target: Target.new(self),
     matching: matching.for_target(@dialect, is_loose),
     limits: Limits { longest_name, longest_path },
     keep_both,
@@ -65,7 +65,7 @@ pub fn PurePath.plan(
 }
 
 type Planner {
-  target: Base,
+  target: Target,
   matching: Matching,
   limits: Limits,
   keep_both: Bool,
@@ -79,7 +79,7 @@ type Planner {
   // The paths that clashes have carried so far, by the position of the entry that was in the way.
   shared_paths: Map<Size, Frozen<PurePath>> = Map(),
 }
-  claim every occupant in @earlier { is_sound(@target.path.dialect, occupant) }
+  claim every occupant in @earlier { is_sound(@target.base.path.dialect, occupant) }
   claim @taken.ways.size == @earlier.size
   claim every i in 0..@earlier.size { are_keys(@matching, @taken.ways[i], @earlier[i].names) }
   claim every i in 0..@earlier.size {
@@ -92,7 +92,7 @@ type Planner {
       }
   }
   claim every position, path in @shared_paths {
-    position < @earlier.size and is_below(@target.path, @earlier[position].names, path)
+    position < @earlier.size and is_below(@target.base.path, @earlier[position].names, path)
   }
 
 type Number = Int where it >= 2
@@ -103,7 +103,7 @@ data Occupant { kind: EntryKind, names: List<Text> }
 // Gives the next entry its verdict, and remembers what it takes.
 fn Planner.decide(edit self, entry: Entry) -> Verdict {
   claim @rules() == (old self).rules() and @rules().are_kept(old @earlier, entry, result)
-  claim @earlier == old @earlier + [occupant_for(@target.path, entry.kind, result)]
+  claim @earlier == old @earlier + [occupant_for(@target.base.path, entry.kind, result)]
   claim @rules().is_safe_to_follow(result)
 
   (occupant, namesake) = @place(entry) catch refusal {
@@ -123,7 +123,7 @@ fn verdict_for(take path: PurePath, namesake: Size?) -> Verdict {
 }
 
 fn Planner.remember(edit self, take occupant: Occupant) {
-  proved require is_sound(@target.path.dialect, occupant)
+  proved require is_sound(@target.base.path.dialect, occupant)
   proved require every other in @earlier { get_along(@matching, occupant, other) }
 
   claim @earlier == old @earlier + [old occupant]
@@ -139,19 +139,19 @@ fn Planner.place(edit self, entry: Entry) -> (Occupant, Size?) fails Refusal {
   claim if fails refusal { @rules().are_kept(@earlier, entry, :refused(refusal)) }
   claim if succeeds {
     every path: PurePath {
-      if is_below(@target.path, result.0.names, path) {
+      if is_below(@target.base.path, result.0.names, path) {
         @rules().are_kept(@earlier, entry, verdict_for(path, result.1))
       }
     }
   }
 
   claim if succeeds {
-    @limits.allow(@target.path, result.0.names)
-      and has_no_flaw(@target.path.dialect, @target.path.components)
+    @limits.allow(@target.base.path, result.0.names)
+      and has_no_flaw(@target.base.path.dialect, @target.base.path.components)
   }
 
   claim if succeeds {
-    result.0.kind == entry.kind and is_sound(@target.path.dialect, result.0)
+    result.0.kind == entry.kind and is_sound(@target.base.path.dialect, result.0)
   }
 
   claim if succeeds {
@@ -177,7 +177,7 @@ fn Planner.shared_path(edit self, position: Size) -> Frozen<PurePath> {
   proved require position < @earlier.size
 
   claim @rules() == (old self).rules() and @earlier == old @earlier
-  claim is_below(@target.path, @earlier[position].names, result)
+  claim is_below(@target.base.path, @earlier[position].names, result)
 
   if @shared_paths.get(position) is some(known) { return known }
   path = Frozen.of(@target.with_names(@earlier[position].names))
@@ -190,7 +190,7 @@ fn Planner.shared_path(edit self, position: Size) -> Frozen<PurePath> {
 fn Planner.rename(edit self, file: Occupant, position: Size) -> Occupant? {
   spec other = (old @earlier)[position]
 
-  proved require file.kind is :file and is_sound(@target.path.dialect, file)
+  proved require file.kind is :file and is_sound(@target.base.path.dialect, file)
   proved require @keep_both
     and position < @earlier.size
     and is_file_at(@matching, @earlier[position], file.names)
@@ -202,8 +202,8 @@ fn Planner.rename(edit self, file: Occupant, position: Size) -> Occupant? {
 
   claim if result is some(renamed) {
     renamed.kind is :file
-      and is_sound(@target.path.dialect, renamed)
-      and @limits.allow(@target.path, renamed.names)
+      and is_sound(@target.base.path.dialect, renamed)
+      and @limits.allow(@target.base.path, renamed.names)
       and (every earlier in @earlier { get_along(@matching, renamed, earlier) })
       and any number: Int {
         number >= 2 and renamed.names == numbered_beside(other, file.names, number)
@@ -224,7 +224,7 @@ fn Planner.rename(edit self, file: Occupant, position: Size) -> Occupant? {
     invariant if survives_numbering(@matching) { is_used_below(@matching, @earlier, other, number) }
 
     numbered = file.with_number(number)
-    proof numbering_is_sound(@target.path.dialect, file, number, numbered)
+    proof numbering_is_sound(@target.base.path.dialect, file, number, numbered)
     proof spellings_share_numbers(@matching, @earlier, other, file, number)
     (spelled, obstacle) = @fit(numbered)
     prove (obstacle is none) == is_free(@matching, @earlier, numbered.names)
@@ -257,9 +257,9 @@ fn Occupant.with_number(self, number: Int) -> Occupant {
 fn Planner.fit(self, written: Occupant) -> (Occupant, (ClashKind, Size)?) {
   spec first = first_clash(@matching, @earlier, written.kind, written.names)
 
-  proved require is_sound(@target.path.dialect, written)
+  proved require is_sound(@target.base.path.dialect, written)
 
-  claim result.0.kind == written.kind and is_sound(@target.path.dialect, result.0)
+  claim result.0.kind == written.kind and is_sound(@target.base.path.dialect, result.0)
   claim result.0.names == respelled(@matching, @earlier, written.kind, written.names)
   claim match result.1 {
     none => first is none
@@ -301,7 +301,7 @@ table clash_kind(later: EntryKind, earlier: EntryKind) -> ClashKind? {
 }
 
 spec fn Planner.rules(self) -> Rules {
-  Rules { target: @target.path, matching: @matching, limits: @limits, keep_both: @keep_both }
+  Rules { target: @target.base.path, matching: @matching, limits: @limits, keep_both: @keep_both }
 }
 
 // Whether a verdict is all that `plan` claims of each one, given the earlier entries.

@@ -11,6 +11,7 @@ part joining
 part lengths
 part planning
 part rulings
+part targets
 part verdicts
 part proofs/longer_paths
 part proofs/renamed_files
