@@ -5,11 +5,15 @@
 pub module
 
 part bases
+part clashes
 part containment
 part converting
+part invariants
 part joining
 part lengths
+part planner
 part planning
+part renaming
 part rulings
 part targets
 part verdicts

@@ -1,4 +1,4 @@
-// The rules of a plan, for its claims. None of this is compiled. Keep it apart from planning.stet,
+// The rules of a plan, for its claims. None of this is compiled. Keep it apart from the planner,
 // so that one slip can't change both.
 part of purepath
 
@@ -83,6 +83,12 @@ spec fn is_file_at(rule: Matching, occupant: Occupant, way: [Text]) -> Bool {
 spec fn numbered_beside(other: Occupant, way: [Text], number: Int) -> [Text] {
   if way.size == 0 or other.names.size == 0 { return way }
   other.names[..other.names.size - 1] + [numbering.numbered(way[way.size - 1], number)]
+}
+
+// Whether a verdict is all that `plan` claims of each one, given the earlier entries.
+spec fn Rules.are_kept(self, earlier: [Occupant], entry: Entry, verdict: Verdict) -> Bool {
+  @rename_fairly(earlier, entry, verdict)
+    and if not @keep_both or survives_numbering(@matching) { @give(earlier, entry, verdict) }
 }
 
 // Whether this is the verdict that's due to an entry, after the earlier ones.

@@ -1,0 +1,72 @@
+// Searching for a number, so that a plan can keep a file whose name is taken.
+part of purepath
+
+type Number = Int where it >= 2
+
+// Returns a file with the lowest number that's free, or none if that makes it too long. The earlier
+// file that has its place is at `position`.
+fn Planner.rename(edit self, file: Occupant, position: Size) -> Occupant? {
+  spec other = (old @earlier)[position]
+
+  proved require file.kind is :file and is_sound(@target.base.path.dialect, file)
+  proved require @keep_both
+    and position < @earlier.size
+    and is_file_at(@matching, @earlier[position], file.names)
+
+  claim @rules() == (old self).rules() and @earlier == old @earlier
+  claim if survives_numbering(@matching) {
+    result?.names == @rules().new_names(@earlier, :file, file.names, other)
+  }
+
+  claim if result is some(renamed) {
+    renamed.kind is :file
+      and is_sound(@target.base.path.dialect, renamed)
+      and @limits.allow(@target.base.path, renamed.names)
+      and (every earlier in @earlier { get_along(@matching, renamed, earlier) })
+      and any number: Int {
+        number >= 2 and renamed.names == numbered_beside(other, file.names, number)
+      }
+  }
+
+  prove every number: Number {
+    if survives_numbering(@matching) {
+      is_free(@matching, @earlier, numbered_beside(other, file.names, number))
+        == is_free(@matching, @earlier, numbered_beside(other, other.names, number))
+    }
+  } by {
+    spellings_share_numbers(@matching, @earlier, other, file, number)
+  }
+
+  first = @next_numbers.get(position) else 2
+  for number in first..Int.max_value() {
+    invariant if survives_numbering(@matching) { is_used_below(@matching, @earlier, other, number) }
+
+    numbered = file.with_number(number)
+    proof numbering_is_sound(@target.base.path.dialect, file, number, numbered)
+    proof spellings_share_numbers(@matching, @earlier, other, file, number)
+    (spelled, obstacle) = @fit(numbered)
+    prove (obstacle is none) == is_free(@matching, @earlier, numbered.names)
+    if obstacle is none {
+      proof folders_are_respelled(@matching, @earlier, position, file, number)
+      proof if survives_numbering(@matching) {
+        search_finds_lowest(@matching, @earlier, other, file, number)
+      }
+
+      // This number stays free if the file is refused, and a shorter spelling may still fit.
+      @next_numbers[position] = number
+      @limits.check(@target, spelled.names) catch _ { return none }
+      return spelled
+    }
+  }
+
+  none
+}
+
+fn Occupant.with_number(self, number: Int) -> Occupant {
+  require not @names.is_empty()
+
+  claim result.kind == @kind and result.names == numbered_beside(self, @names, number)
+
+  last = @names.size - 1
+  Occupant { kind: @kind, names: @names[..last] + [numbering.with_number(@names[last], number)] }
+}
