@@ -1,26 +1,30 @@
 // Finding the earlier entry that's in another's way, and the path that the clash carries.
 part of purepath
 
-// Returns an entry with its folders spelled as they first were, and its earliest clash, if any.
-fn Planner.fit(self, written: Occupant) -> (Occupant, (ClashKind, Size)?) {
+// An entry with its folders spelled as they first were, and the earliest entry in its way, if any.
+data Fit { spelled: Occupant, obstacle: Obstacle? }
+data Obstacle { kind: ClashKind, position: Size }
+
+// Works out how an entry fits among the earlier ones.
+fn Planner.fit(self, written: Occupant) -> Fit {
   spec first = first_clash(@matching, @earlier, written.kind, written.names)
 
   proved require is_sound(@target.base.path.dialect, written)
 
-  claim result.0.kind == written.kind and is_sound(@target.base.path.dialect, result.0)
-  claim result.0.names == respelled(@matching, @earlier, written.kind, written.names)
-  claim match result.1 {
+  claim result.spelled.kind == written.kind and is_sound(@target.base.path.dialect, result.spelled)
+  claim result.spelled.names == respelled(@matching, @earlier, written.kind, written.names)
+  claim match result.obstacle {
     none => first is none
-    some((kind, position)) => first == position
+    some(Obstacle { kind, position }) => first == position
       and clash_with(@matching, written.kind, written.names, @earlier[position]) == kind
   }
 
-  claim if result.1 is none {
-    every other in @earlier { get_along(@matching, result.0, other) }
+  claim if result.obstacle is none {
+    every other in @earlier { get_along(@matching, result.spelled, other) }
   }
 
-  Overlap { position, depth } =
-    @taken.longest_overlap(@matching.keys(written.names)) else return (written, none)
+  Overlap { position, depth } = @taken.longest_overlap(@matching.keys(written.names))
+    else return Fit { spelled: written, obstacle: none }
   nearest = @earlier[position]
 
   // Both go on from each place above this one, so only this one can be a file.
@@ -33,7 +37,7 @@ fn Planner.fit(self, written: Occupant) -> (Occupant, (ClashKind, Size)?) {
     names: nearest.names[..shared] + written.names[shared..],
   }
 
-  (spelled, clash.map(kind => (kind, position)))
+  Fit { spelled, obstacle: clash.map(kind => Obstacle { kind, position }) }
 }
 
 // Returns what an entry is or needs, `depth` names down.

@@ -6,7 +6,7 @@ type Planner {
   matching: Matching,
   limits: Limits,
   keep_both: Bool,
-  earlier: List<Occupant> = [],  // There's one for each entry so far.
+  earlier: List<Occupant> = [],  // There's one for each entry so far, even if it was refused.
   taken: Places = Places.new(),
 
   // Where the last search for a number ended, by the position of the file that had the name. All
@@ -32,8 +32,15 @@ type Planner {
     position < @earlier.size and is_below(@target.base.path, @earlier[position].names, path)
   }
 
-// An entry, by its names below the target.
+// What an entry takes, by its names below the target.
 data Occupant { kind: EntryKind, names: List<Text> }
+
+// A refused entry still has an occupant, so that the others keep their positions. It's the target
+// folder itself, which takes and needs nothing, and so is never in another entry's way.
+fn Occupant.for_refused_entry() -> Occupant { Occupant { kind: :folder, names: [] } }
+
+// Where an accepted entry goes. A renamed one has the position of the file that had its name.
+data Placement { occupant: Occupant, namesake: Size? = none }
 
 // Gives the next entry its verdict, and remembers what it takes.
 fn Planner.decide(edit self, entry: Entry) -> Verdict {
@@ -41,9 +48,8 @@ fn Planner.decide(edit self, entry: Entry) -> Verdict {
   claim @earlier == old @earlier + [occupant_for(@target.base.path, entry.kind, result)]
   claim @rules().is_safe_to_follow(result)
 
-  (occupant, namesake) = @place(entry) catch refusal {
-    // A refused entry takes and needs nothing, just as if it had listed the target itself.
-    @remember(Occupant { kind: :folder, names: [] })
+  Placement { occupant, namesake } = @place(entry) catch refusal {
+    @remember(Occupant.for_refused_entry())
     return :refused(refusal)
   }
 
@@ -67,41 +73,40 @@ fn Planner.remember(edit self, take occupant: Occupant) {
   @earlier.push(occupant)
 }
 
-// Returns where an entry would go, after those that came before it. If it's renamed, this also
-// returns the position of the file that had its name.
-fn Planner.place(edit self, entry: Entry) -> (Occupant, Size?) fails Refusal {
+// Returns where an entry would go, after those that came before it.
+fn Planner.place(edit self, entry: Entry) -> Placement fails Refusal {
   claim @rules() == (old self).rules() and @earlier == old @earlier
   claim if fails refusal { @rules().are_kept(@earlier, entry, :refused(refusal)) }
   claim if succeeds {
     every path: PurePath {
-      if is_below(@target.base.path, result.0.names, path) {
-        @rules().are_kept(@earlier, entry, verdict_for(path, result.1))
+      if is_below(@target.base.path, result.occupant.names, path) {
+        @rules().are_kept(@earlier, entry, verdict_for(path, result.namesake))
       }
     }
   }
 
   claim if succeeds {
-    @limits.allow(@target.base.path, result.0.names)
+    @limits.allow(@target.base.path, result.occupant.names)
       and has_no_flaw(@target.base.path.dialect, @target.base.path.components)
   }
 
   claim if succeeds {
-    result.0.kind == entry.kind and is_sound(@target.base.path.dialect, result.0)
+    result.occupant.kind == entry.kind and is_sound(@target.base.path.dialect, result.occupant)
   }
 
   claim if succeeds {
-    every other in @earlier { get_along(@matching, result.0, other) }
+    every other in @earlier { get_along(@matching, result.occupant, other) }
   }
 
   below = @target.names_below(entry.path) catch reason { fail :not_inside(reason) }
   written = Occupant { kind: entry.kind, names: below }
   if written.kind is :file and written.names.is_empty() { fail :file_at_target }
 
-  (spelled, obstacle) = @fit(written)
+  Fit { spelled, obstacle } = @fit(written)
   @limits.check(@target, spelled.names)
-  (kind, position) = obstacle else return (spelled, none)
+  Obstacle { kind, position } = obstacle else return Placement { occupant: spelled }
   if @keep_both and kind is :same_file and @rename(written, position) is some(renamed) {
-    return (renamed, position)
+    return Placement { occupant: renamed, namesake: position }
   }
 
   fail :clash(Clash { kind, position, path: @shared_path(position) })

@@ -44,7 +44,7 @@ fn Planner.rename(edit self, file: Occupant, position: Size) -> Occupant? {
     numbered = file.with_number(number)
     proof numbering_is_sound(@target.base.path.dialect, file, number, numbered)
     proof spellings_share_numbers(@matching, @earlier, other, file, number)
-    (spelled, obstacle) = @fit(numbered)
+    Fit { spelled, obstacle } = @fit(numbered)
     prove (obstacle is none) == is_free(@matching, @earlier, numbered.names)
     if obstacle is none {
       proof folders_are_respelled(@matching, @earlier, position, file, number)

@@ -222,6 +222,7 @@ spec fn occupants(target: PurePath, entries: [Entry], verdicts: [Verdict]) -> [O
     .map(i => occupant_for(target, entries[i].kind, verdicts[i]))
 }
 
+// A refused entry counts as the target folder itself, which is in no other entry's way.
 spec fn occupant_for(target: PurePath, kind: EntryKind, verdict: Verdict) -> Occupant {
   if path_in(verdict) is some(path) and path.components.size >= target.components.size {
     Occupant { kind, names: path.components[target.components.size..] }
