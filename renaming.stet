@@ -28,38 +28,43 @@ fn Planner.rename(edit self, file: Occupant, position: Size) -> Occupant? {
       }
   }
 
-  prove every number: Number {
-    if survives_numbering(@matching) {
-      is_free(@matching, @earlier, numbered_beside(other, file.names, number))
-        == is_free(@matching, @earlier, numbered_beside(other, other.names, number))
-    }
-  } by {
-    spellings_share_numbers(@matching, @earlier, other, file, number)
-  }
-
+  proof search_finds_lowest(@matching, @earlier, other, file)
   first = @next_numbers.get(position) else 2
   for number in first..Int.max_value() {
     invariant if survives_numbering(@matching) { is_used_below(@matching, @earlier, other, number) }
 
-    numbered = file.with_number(number)
-    proof numbering_is_sound(@target.base.path.dialect, file, number, numbered)
-    proof spellings_share_numbers(@matching, @earlier, other, file, number)
-    Fit { spelled, obstacle } = @fit(numbered)
-    prove (obstacle is none) == is_free(@matching, @earlier, numbered.names)
-    if obstacle is none {
-      proof folders_are_respelled(@matching, @earlier, position, file, number)
-      proof if survives_numbering(@matching) {
-        search_finds_lowest(@matching, @earlier, other, file, number)
-      }
+    renamed = @try_number(file, position, number) else continue
 
-      // This number stays free if the file is refused, and a shorter spelling may still fit.
-      @next_numbers[position] = number
-      @limits.check(@target, spelled.names) catch _ { return none }
-      return spelled
-    }
+    // This number stays free if the file is refused, and a shorter spelling may still fit.
+    @next_numbers[position] = number
+    @limits.check(@target, renamed.names) catch _ { return none }
+    return renamed
   }
 
   none
+}
+
+// Returns a file with this number, beside the earlier file at `position`, or none if that's taken.
+fn Planner.try_number(self, file: Occupant, position: Size, number: Number) -> Occupant? {
+  spec way = numbered_beside(@earlier[position], file.names, number)
+
+  proved require file.kind is :file and is_sound(@target.base.path.dialect, file)
+  proved require position < @earlier.size and is_file_at(@matching, @earlier[position], file.names)
+
+  claim (result is not none) == is_free(@matching, @earlier, way)
+  claim if result is some(renamed) {
+    renamed.kind is :file
+      and renamed.names == way
+      and is_sound(@target.base.path.dialect, renamed)
+      and every earlier in @earlier { get_along(@matching, renamed, earlier) }
+  }
+
+  numbered = file.with_number(number)
+  proof numbering_is_sound(@target.base.path.dialect, file, number, numbered)
+  proof spellings_share_numbers(@matching, @earlier, @earlier[position], file, number)
+  proof folders_are_respelled(@matching, @earlier, position, file, number)
+  Fit { spelled, obstacle } = @fit(numbered)
+  if obstacle is none { spelled } else { none }
 }
 
 fn Occupant.with_number(self, number: Int) -> Occupant {

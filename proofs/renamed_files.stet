@@ -66,7 +66,32 @@ proof fn folders_are_respelled(
   }
 }
 
-proof fn search_finds_lowest(
+// A search can skip the numbers that are used for the earlier file's spelling, and still find the
+// lowest that's free for this one's.
+proof fn search_finds_lowest(rule: Matching, earlier: [Occupant], other: Occupant, file: Occupant) {
+  require is_file_at(rule, other, file.names)
+
+  claim every number: Number {
+    if survives_numbering(rule) {
+      is_free(rule, earlier, numbered_beside(other, file.names, number))
+        == is_free(rule, earlier, numbered_beside(other, other.names, number))
+    }
+  } by {
+    spellings_share_numbers(rule, earlier, other, file, number)
+  }
+
+  claim every number in 2..Int.max_value() {
+    if survives_numbering(rule)
+        and is_used_below(rule, earlier, other, number)
+        and is_free(rule, earlier, numbered_beside(other, file.names, number)) {
+      lowest_free(rule, earlier, other, file.names) == number
+    }
+  } by {
+    first_free_is_lowest(rule, earlier, other, file, number)
+  }
+}
+
+proof fn first_free_is_lowest(
   rule: Matching,
   earlier: [Occupant],
   other: Occupant,
