@@ -6,7 +6,7 @@ pub type NotInside =
   | outside         // It never reaches the base.
   | different_root  // It's on another drive or share, or only one of the two is relative.
   | different_dialect
-  | component(Problem)  // It looks inside, but the system wouldn't read this as a plain name.
+  | component(Problem)  // It looks inside, but the system would misread this name.
 
 NotInside is Shown {
   fn text(self) -> Text {
@@ -29,9 +29,7 @@ pub fn PurePath.relative_to(self, base: PurePath) -> PurePath fails NotInside {
 
   claim if succeeds { is_comparable and result.dialect == @dialect }
   claim if succeeds { result.root is :relative and not result.components.has("..") }
-  claim if succeeds {
-    every name in result.components { names.flaw_in(@dialect, name) is none }
-  }
+  claim if succeeds { has_no_flaw(@dialect, result.components) }
 
   // `destination` takes each name as it's written, so it only says where a system would go if
   // neither path has a name that the system would misread.
@@ -57,7 +55,7 @@ pub fn PurePath.relative_to(self, base: PurePath) -> PurePath fails NotInside {
     if climbs_out(@components[base.components.size..]) {
       fails :escapes
     } else {
-      succeeds == @components.all(component => names.flaw_in(@dialect, component) is none)
+      succeeds == has_no_flaw(@dialect, @components)
     }
   }
 
@@ -132,7 +130,7 @@ pub proof fn accepts_ordinary_paths(path: PurePath, base: PurePath) {
   steps.names_stay(path.components[count..], false)
 
   // The base has no flaw, since the path has each of its names.
-  prove every i in 0..count { names.flaw_in(path.dialect, base.components[i]) is none } by {
+  prove every i in 0..count { is_flawless(path.dialect, base.components[i]) } by {
     names.flaws_ignore_case(path.dialect, path.components[i], base.components[i])
   }
 }
@@ -146,7 +144,7 @@ pub fn PurePath.is_inside(self, base: PurePath) -> Bool {
 }
 
 // Joins a path that isn't trusted, such as a name in an archive, and fails unless it stays under
-// this one. The result is this path followed by plain names, so use it in place of the original.
+// this one. The result is this path and then names with no flaw, so use it and not the original.
 pub fn PurePath.join_inside(self, other: PurePath) -> PurePath fails NotInside {
   spec goes_on = goes_on_from(@root, other.root)
   spec converts = other.convert(@dialect) succeeds
@@ -235,20 +233,4 @@ spec fn way_into(base: PurePath, path: PurePath) -> Int? {
     steps.resolved(base.components, from_top),
     from_top,
   )
-}
-
-spec fn has_no_flaw(dialect: Dialect, components: [Text]) -> Bool {
-  every component in components { names.flaw_in(dialect, component) is none }
-}
-
-spec fn first_flawed(dialect: Dialect, components: [Text]) -> Text? {
-  at = try components.find_where(name => name != ".." and not names.is_plain_name(dialect, name))
-  components[at]
-}
-
-// Whether the problem names one of the components, and a flaw that it has in the dialect.
-spec fn is_problem_in(dialect: Dialect, components: [Text], problem: Problem) -> Bool {
-  components.has(problem.component)
-    and problem.dialect == dialect
-    and names.flaw_in(dialect, problem.component) == problem.flaw
 }

@@ -1,7 +1,7 @@
 // Finding the components that a dialect would misread, and converting a path that has none.
 part of purepath
 
-// A component that a dialect wouldn't read as a plain name.
+// A component that a dialect would misread.
 pub data Problem { component: Text, dialect: Dialect, flaw: Flaw }
 
 Problem is Shown {
@@ -36,7 +36,7 @@ ConvertError is Shown {
 // the path's own, or one that it may be copied to.
 pub fn PurePath.problems(self, dialect: Dialect) -> List<Problem> {
   claim result.map(problem => problem.component)
-    == @components.filter(component => names.flaw_in(dialect, component) is not none)
+    == @components.filter(component => not is_flawless(dialect, component))
   claim every problem in result {
     problem.dialect == dialect and names.flaw_in(dialect, problem.component) == problem.flaw
   }
@@ -51,17 +51,17 @@ pub fn PurePath.convert(self, target: Dialect) -> PurePath fails ConvertError {
     result.dialect == target and result.root == @root and result.components == @components
   }
 
-  claim succeeds == (target == @dialect or (@root is :relative and @components.all(is_portable)))
+  claim succeeds == (target == @dialect or (@root is :relative and are_portable(@components)))
 
   // The failure names a component that's at fault, whenever there is one.
-  claim if target != @dialect and not @components.all(is_portable) {
+  claim if target != @dialect and not are_portable(@components) {
     fails :component(problem)
       and @components.has(problem.component)
       and names.flaw_in(problem.dialect, problem.component) == problem.flaw
   }
 
   // Otherwise it names the root.
-  claim if fails and @components.all(is_portable) { fails :root(root) and root == @root }
+  claim if fails and are_portable(@components) { fails :root(root) and root == @root }
 
   if target == @dialect { return self }
 
@@ -91,8 +91,4 @@ fn PurePath.first_problem(self, dialect: Dialect) -> Problem? {
 fn problem_with(dialect: Dialect, component: Str) -> Problem? {
   flaw = try names.flaw_in(dialect, component)
   Problem { component, dialect, flaw }
-}
-
-spec fn is_portable(component: Text) -> Bool {
-  names.flaw_in(:posix, component) is none and names.flaw_in(:windows, component) is none
 }

@@ -14,7 +14,7 @@ spec fn is_used_below(rule: Matching, earlier: [Occupant], file: Occupant, next:
 }
 
 spec fn is_sound(dialect: Dialect, occupant: Occupant) -> Bool {
-  are_plain(dialect, occupant.names) and (occupant.kind is :folder or occupant.names.size > 0)
+  are_safe_names(dialect, occupant.names) and (occupant.kind is :folder or occupant.names.size > 0)
 }
 
 spec fn are_keys(rule: Matching, way: [Text], below: [Text]) -> Bool {

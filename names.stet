@@ -4,7 +4,7 @@ import ./escaping
 // :posix has slash paths, as on Linux and macOS. :windows has drive-letter and network-share paths.
 pub type Dialect = posix | windows
 
-// Why a dialect wouldn't read a name as a plain file or folder of just that name.
+// Why a dialect wouldn't read a name as an ordinary file or folder of just that name.
 pub type Flaw =
   | separator  // It would be split in two.
   | forbidden_character(Char)
@@ -61,15 +61,15 @@ pub fn is_forbidden(dialect: Dialect, byte: u8) -> Bool {
 // Returns the first flaw that a component has, in the order of Flaw's cases. A parent step has
 // none.
 pub fn flaw_in(dialect: Dialect, component: Str) -> Flaw? {
-  // The other claims rely on this function, so here is what NOTES.md says of it.
-  claim (result is none) == (component == ".." or is_plain_name(dialect, component))
+  // The other claims say "has no flaw" by `is_flawless`, and this ties them to the code.
+  claim (result is none) == is_flawless(dialect, component)
 
   // The flaw that it reports is really there.
   claim match result {
     none => true
     some(:separator) => component.has('/') or (dialect is :windows and component.has('\\'))
     some(:forbidden_character(c)) => any byte in component.bytes {
-      Char(byte) == c and not is_plain_byte(dialect, byte)
+      Char(byte) == c and not is_allowed_byte(dialect, byte)
     }
     some(:reserved_name) => dialect is :windows and is_reserved(component)
     some(:trailing_dot_or_space) => dialect is :windows and ends_with_dot_or_space(component)
@@ -100,12 +100,13 @@ fn is_device_name(name: Str) -> Bool {
 
 // The rest of this file says the same for the claims. Keep it apart from the code above, so that
 // one slip can't change both.
-pub spec fn is_plain_name(dialect: Dialect, name: [u8]) -> Bool {
-  (every byte in name { is_plain_byte(dialect, byte) })
-    and (dialect is :posix or not (is_reserved(name) or ends_with_dot_or_space(name)))
+pub spec fn is_flawless(dialect: Dialect, component: [u8]) -> Bool {
+  if component == ".." { return true }
+  (every byte in component { is_allowed_byte(dialect, byte) })
+    and (dialect is :posix or not (is_reserved(component) or ends_with_dot_or_space(component)))
 }
 
-pub spec fn is_plain_byte(dialect: Dialect, byte: u8) -> Bool {
+pub spec fn is_allowed_byte(dialect: Dialect, byte: u8) -> Bool {
   match dialect {
     :posix => byte is not 0 | '/'
     :windows => byte >= 32 and byte is not '/' | '\\' | '<' | '>' | ':' | '"' | '|' | '?' | '*'
@@ -138,7 +139,7 @@ spec fn lower_stem(name: [u8]) -> [u8] {
 pub proof fn flaws_ignore_case(dialect: Dialect, a: Str, b: Str) {
   require a.size <= Size.max_items(), b.size <= Size.max_items(), are_same(dialect, a, b)
 
-  claim (flaw_in(dialect, a) is none) == (flaw_in(dialect, b) is none)
+  claim is_flawless(dialect, a) == is_flawless(dialect, b)
 
   // Case doesn't move a dot or a space, so the two have the same stem.
   prove every i in 0..a.size { a[i].lower_ascii() == b[i].lower_ascii() }

@@ -29,12 +29,12 @@ pub spec fn stem_size(name: [u8]) -> Int {
 }
 
 pub proof fn adds_no_flaw(dialect: Dialect, name: Str, number: Int, renamed: Str) {
-  require names.is_plain_name(dialect, name), number >= 0
+  require names.is_flawless(dialect, name), name != "..", number >= 0
   require renamed == numbered(name, number)
 
-  claim names.is_plain_name(dialect, renamed)
+  claim names.is_flawless(dialect, renamed) and renamed != ".."
 
-  prove every byte in renamed.bytes { names.is_plain_byte(dialect, byte) }
+  prove every byte in renamed.bytes { names.is_allowed_byte(dialect, byte) }
 
   // What's before the first dot is as it was, or else it ends with the number.
   spec head = name.bytes.cut('.').0

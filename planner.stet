@@ -54,7 +54,7 @@ fn Planner.decide(edit self, entry: Entry) -> Verdict {
   }
 
   path = @target.with_names(occupant.names)
-  proof plain_names_are_safe(@rules(), occupant.names, path)
+  proof safe_names_make_safe_path(@rules(), occupant.names, path)
   @remember(occupant)
   verdict_for(path, namesake)
 }

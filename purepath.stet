@@ -8,6 +8,7 @@ part bases
 part clashes
 part containment
 part converting
+part flaws
 part invariants
 part joining
 part lengths
@@ -27,7 +28,7 @@ must not panic
 
 import ./escaping
 import ./matching { Matching, key_of, survives_numbering }
-import ./names
+import ./names { is_flawless }
 import ./numbering
 import ./places { Overlap, Places }
 import ./roots

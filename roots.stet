@@ -64,7 +64,7 @@ pub spec fn belongs_to(dialect: Dialect, root: Root) -> Bool {
 }
 
 spec fn is_share_name(name: [u8]) -> Bool {
-  (every byte in name { names.is_plain_byte(:windows, byte) })
+  (every byte in name { names.is_allowed_byte(:windows, byte) })
     and any byte in name { byte is not '.' | ' ' }
 }
 

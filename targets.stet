@@ -31,14 +31,15 @@ fn Target.names_below(self, other: PurePath) -> List<Text> fails NotInside {
 
   claim if @base.path.join_inside(other) fails reason { fails reason }
   claim if succeeds {
-    are_plain(@base.path.dialect, result) and has_no_flaw(@base.path.dialect, @base.path.components)
+    are_safe_names(@base.path.dialect, result)
+      and has_no_flaw(@base.path.dialect, @base.path.components)
   }
 
   @base.names_to_join(other)
 }
 
 fn Target.with_names(self, below: [Text]) -> PurePath {
-  proved require are_plain(@base.path.dialect, below)
+  proved require are_safe_names(@base.path.dialect, below)
 
   claim is_below(@base.path, below, result)
   claim spelling_of(result) == spelling_below(@base.path, below)
@@ -52,11 +53,4 @@ spec fn is_below(folder: PurePath, below: [Text], path: PurePath) -> Bool {
     and path.root == folder.root
     and path.is_verbatim == folder.is_verbatim
     and path.components == folder.components + below
-}
-
-// Whether each of these is a name that leads one level down, and has no flaw.
-spec fn are_plain(dialect: Dialect, below: [Text]) -> Bool {
-  every name in below {
-    is_one_component(dialect, name) and name != ".." and names.is_plain_name(dialect, name)
-  }
 }

@@ -2,7 +2,7 @@
 part of purepath
 
 proof fn spelling_extends(folder: PurePath, below: [Text], path: PurePath) {
-  require is_below(folder, below, path), are_plain(folder.dialect, below)
+  require is_below(folder, below, path), are_safe_names(folder.dialect, below)
 
   claim spelling_of(path) == spelling_below(folder, below)
 

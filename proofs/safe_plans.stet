@@ -1,8 +1,8 @@
 // Why a plan that follows its rules does no harm.
 part of purepath
 
-proof fn plain_names_are_safe(rules: Rules, below: [Text], path: PurePath) {
-  require is_below(rules.target, below, path), are_plain(path.dialect, below)
+proof fn safe_names_make_safe_path(rules: Rules, below: [Text], path: PurePath) {
+  require is_below(rules.target, below, path), are_safe_names(path.dialect, below)
   require has_no_flaw(path.dialect, rules.target.components),
     rules.limits.allow(rules.target, below)
 

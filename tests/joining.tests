@@ -97,7 +97,7 @@ test "a path in another dialect is converted before it's joined" {
   expect posix("/a").join(windows(`C:\b`)) fails :root(:drive('C'))
 }
 
-test "join_inside gives the base and then plain names" {
+test "join_inside gives the base and then ordinary names" {
   expect posix("/srv").join_inside(posix("a/../b/c")) == posix("/srv/b/c")
   expect posix("/srv").join_inside(posix("/tmp/../srv/a")) == posix("/srv/a")
   expect posix("/srv").join_inside(posix(".")) == posix("/srv")
