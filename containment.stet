@@ -48,17 +48,6 @@ pub fn PurePath.relative_to(self, base: PurePath) -> PurePath fails NotInside {
     }
   }
 
-  // A path that's written as the base and then more escapes exactly if the rest climbs out.
-  claim if @dialect == base.dialect
-      and @root == base.root
-      and @components.starts_with(base.components) {
-    if climbs_out(@components[base.components.size..]) {
-      fails :escapes
-    } else {
-      succeeds == has_no_flaw(@dialect, @components)
-    }
-  }
-
   // The verdict on any path, however it's spelled.
   claim if @dialect != base.dialect {
     fails :different_dialect

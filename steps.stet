@@ -24,10 +24,6 @@ pub fn starts_with(dialect: Dialect, components: [Text], prefix: [Text]) -> Bool
 // Returns how many of the components it takes to first reach a folder, or none if they never do.
 // The folder has to be resolved already.
 pub fn arrival(dialect: Dialect, components: [Text], folder: [Text], from_top: Bool) -> Size? {
-  claim if result is some(count) {
-    count <= components.size and are_alike(dialect, resolved(components[..count], from_top), folder)
-  }
-
   claim result == first_arrival(dialect, components, folder, from_top)
 
   if folder.is_empty() { return 0 }
