@@ -1,12 +1,12 @@
 // Keeping an error's text safe to print, though it quotes a path that isn't trusted.
 
-part proofs/safe_spelling
+part proofs/safe_escapes
 
 // Writes each character that could disguise a message as its code, such as <U+001B>.
 pub fn escape(message: Str) -> Text {
   spec chars = message.chars.remaining()
 
-  claim result == spelling_of(chars)
+  claim result == escaped_form(chars)
   claim is_safe(result)
   claim if is_safe(message) { result == message }
 
@@ -14,7 +14,7 @@ pub fn escape(message: Str) -> Text {
   spec var done: [Char] = []
   for c in message.chars {
     invariant done + _rest.chars.remaining() == chars
-    invariant escaped == spelling_of(done)
+    invariant escaped == escaped_form(done)
 
     if needs_escape(c) {
       escaped.add("<U+{Int(c).hex(4).upper_ascii()}>")
@@ -25,7 +25,7 @@ pub fn escape(message: Str) -> Text {
     spec done = done + [c]
   }
 
-  proof spelling_is_safe(chars)
+  proof escaped_form_is_safe(chars)
   proof utf8_back(escaped, message)
   escaped
 }
@@ -51,12 +51,12 @@ spec fn is_safe_code(code: Int) -> Bool {
     or 0x2069 < code
 }
 
-spec fn spelling_of(chars: [Char]) -> [u8] {
+spec fn escaped_form(chars: [Char]) -> [u8] {
   last = chars.last() else return []
-  spelling_of(chars[..chars.size - 1]) + spelling_of_char(last)
+  escaped_form(chars[..chars.size - 1]) + escaped_char(last)
 }
 
-spec fn spelling_of_char(c: Char) -> [u8] {
+spec fn escaped_char(c: Char) -> [u8] {
   code = Int(c)
   if is_safe_code(code) { return "{c}".bytes }
   ['<', 'U', '+', digit(code / 0x1000), digit(code / 0x100), digit(code / 0x10), digit(code), '>']

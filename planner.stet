@@ -44,7 +44,7 @@ data Placement { occupant: Occupant, namesake: Size? = none }
 
 // Gives the next entry its verdict, and remembers what it takes.
 fn Planner.decide(edit self, entry: Entry) -> Verdict {
-  claim @rules() == (old self).rules() and @rules().are_kept(old @earlier, entry, result)
+  claim @rules() == (old self).rules() and @rules().is_right_verdict(old @earlier, entry, result)
   claim @earlier == old @earlier + [occupant_for(@target.base.path, entry.kind, result)]
   claim @rules().is_safe_to_follow(result)
 
@@ -76,11 +76,14 @@ fn Planner.remember(edit self, take occupant: Occupant) {
 // Returns where an entry would go, after those that came before it.
 fn Planner.place(edit self, entry: Entry) -> Placement fails Refusal {
   claim @rules() == (old self).rules() and @earlier == old @earlier
-  claim if fails refusal { @rules().are_kept(@earlier, entry, :refused(refusal)) }
+  claim if fails refusal {
+    @rules().is_right_verdict(@earlier, entry, :refused(refusal))
+  }
+
   claim if succeeds {
     every path: PurePath {
       if is_below(@target.base.path, result.occupant.names, path) {
-        @rules().are_kept(@earlier, entry, verdict_for(path, result.namesake))
+        @rules().is_right_verdict(@earlier, entry, verdict_for(path, result.namesake))
       }
     }
   }

@@ -25,7 +25,7 @@ pub fn PurePath.plan(
   // With `keep_both` and loose matching together, this rests on a fact that's only tested.
   claim if not keep_both or rules.matching is not :loose or survives_numbering(:loose) {
     every i in 0..entries.size {
-      rules.give(occupants(self, entries[..i], result[..i]), entries[i], result[i])
+      rules.is_due_verdict(occupants(self, entries[..i], result[..i]), entries[i], result[i])
     }
   }
 
@@ -33,7 +33,7 @@ pub fn PurePath.plan(
   claim rules.keep_files_apart(entries, result)
   claim every verdict in result { rules.is_safe_to_follow(verdict) }
   claim every i in 0..entries.size {
-    rules.rename_fairly(occupants(self, entries[..i], result[..i]), entries[i], result[i])
+    rules.is_fair_if_renamed(occupants(self, entries[..i], result[..i]), entries[i], result[i])
   }
 
   var planner = Planner {
@@ -48,7 +48,7 @@ pub fn PurePath.plan(
     invariant verdicts.size == at and planner.rules() == rules
     invariant planner.earlier == occupants(self, entries[..at], verdicts)
     invariant every i in 0..at {
-      rules.are_kept(occupants(self, entries[..i], verdicts[..i]), entries[i], verdicts[i])
+      rules.is_right_verdict(occupants(self, entries[..i], verdicts[..i]), entries[i], verdicts[i])
     }
 
     invariant every verdict in verdicts { rules.is_safe_to_follow(verdict) }

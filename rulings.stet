@@ -59,7 +59,12 @@ spec fn Rules.is_safe_to_follow(self, verdict: Verdict) -> Bool {
 
 // Whether an entry, if it's renamed, is a file whose place the named entry has as a file. It has to
 // stay in that folder, with only a number added to its name.
-spec fn Rules.rename_fairly(self, earlier: [Occupant], entry: Entry, verdict: Verdict) -> Bool {
+spec fn Rules.is_fair_if_renamed(
+  self,
+  earlier: [Occupant],
+  entry: Entry,
+  verdict: Verdict,
+) -> Bool {
   :renamed(Renaming { path, position }) = verdict else return true
   joined = @target.join_inside(entry.path) catch _ { return false }
   written = joined.components[@target.components.size..]
@@ -86,21 +91,23 @@ spec fn numbered_beside(other: Occupant, way: [Text], number: Int) -> [Text] {
 }
 
 // Whether a verdict is all that `plan` claims of each one, given the earlier entries.
-spec fn Rules.are_kept(self, earlier: [Occupant], entry: Entry, verdict: Verdict) -> Bool {
-  @rename_fairly(earlier, entry, verdict)
-    and if not @keep_both or survives_numbering(@matching) { @give(earlier, entry, verdict) }
+spec fn Rules.is_right_verdict(self, earlier: [Occupant], entry: Entry, verdict: Verdict) -> Bool {
+  @is_fair_if_renamed(earlier, entry, verdict)
+    and if not @keep_both or survives_numbering(@matching) {
+      @is_due_verdict(earlier, entry, verdict)
+    }
 }
 
 // Whether this is the verdict that's due to an entry, after the earlier ones.
-spec fn Rules.give(self, earlier: [Occupant], entry: Entry, verdict: Verdict) -> Bool {
+spec fn Rules.is_due_verdict(self, earlier: [Occupant], entry: Entry, verdict: Verdict) -> Bool {
   joined = @target.join_inside(entry.path) catch reason {
     return verdict is :refused(:not_inside(given)) and given == reason
   }
 
-  @give_inside(earlier, entry.kind, joined.components[@target.components.size..], verdict)
+  @is_due_verdict_inside(earlier, entry.kind, joined.components[@target.components.size..], verdict)
 }
 
-// Only one verdict is ever due, and `give` doesn't see the later entries, so they can't change it.
+// Only one verdict is ever due. It's judged without the later entries, so they can't change it.
 pub proof fn one_verdict_is_due(
   rules: Rules,
   earlier: [Occupant],
@@ -108,13 +115,13 @@ pub proof fn one_verdict_is_due(
   a: Verdict,
   b: Verdict,
 ) {
-  require rules.give(earlier, entry, a), rules.give(earlier, entry, b)
+  require rules.is_due_verdict(earlier, entry, a), rules.is_due_verdict(earlier, entry, b)
 
   claim a == b
 }
 
-// This is `give` for an entry whose join puts these names below the target.
-spec fn Rules.give_inside(
+// This is `is_due_verdict` for an entry whose join puts these names below the target.
+spec fn Rules.is_due_verdict_inside(
   self,
   earlier: [Occupant],
   kind: EntryKind,

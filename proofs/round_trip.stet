@@ -17,7 +17,7 @@ proof fn verbatim_reads_back(path: PurePath, text: Str) {
   claim parse(path.dialect, text) == path
 
   after_root_reads_back(path)
-  verbatim.reads_back(path.root, path.components, text)
+  verbatim.to_plain_accepts_spelling(path.root, path.components, text)
   if verbatim.to_plain(text) returns some(plain) {
     root_reads_back(path.dialect, path.root, after_root(path), plain)
   }

@@ -2,7 +2,7 @@
 part of verbatim
 
 // `to_plain` takes a verbatim spelling to the plain spelling of the same path.
-pub proof fn reads_back(root: Root, components: [Text], text: Str) {
+pub proof fn to_plain_accepts_spelling(root: Root, components: [Text], text: Str) {
   spec joined = components.join(`\`)
 
   require root is :drive(_) | :share(_), roots.belongs_to(:windows, root)
