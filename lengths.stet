@@ -26,7 +26,7 @@ fn Target.length_with(self, below: [Text]) -> Int {
   claim result == length_of(@base.path.dialect, spelling_below(@base.path, below))
 
   if below.is_empty() { return @length }
-  joined = below.join(usual_separator(@base.path.dialect))
+  joined = below.join(names.usual_separator(@base.path.dialect))
   proof utf16_join(prefix_of(@base.path), joined)
   @prefix_length + length_in(@base.path.dialect, joined)
 }
@@ -35,7 +35,10 @@ fn Target.length_with(self, below: [Text]) -> Int {
 fn prefix_for_names(folder: PurePath) -> Text {
   claim result == prefix_of(folder)
 
-  if not folder.components.is_empty() { return folder.text() + usual_separator(folder.dialect) }
+  if not folder.components.is_empty() {
+    return folder.text() + names.usual_separator(folder.dialect)
+  }
+
   if folder.root is :relative { "" } else { folder.text() }
 }
 
@@ -46,11 +49,6 @@ fn length_in(dialect: Dialect, text: Str) -> Size {
     :posix => text.size
     :windows => text.utf16_size()
   }
-}
-
-table usual_separator(dialect: Dialect) -> Str {
-  :posix   => "/"
-  :windows => `\`
 }
 
 // The rest of this file is for the claims. Keep it apart from the code above.

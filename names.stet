@@ -41,6 +41,12 @@ pub fn separators(dialect: Dialect) -> AsciiSet {
   }
 }
 
+// The separator that a dialect's paths are written with.
+pub table usual_separator(dialect: Dialect) -> Str {
+  :posix   => "/"
+  :windows => `\`
+}
+
 // Whether two names are sure to be the same one. Which letters past ASCII Windows matches across
 // case depends on the volume, and Unicode's rules would match names that it keeps apart.
 pub fn are_same(dialect: Dialect, a: Str, b: Str) -> Bool {

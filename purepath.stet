@@ -123,11 +123,9 @@ PurePath is Shown {
 
     prefix = if @is_verbatim { verbatim.prefix(@root) } else { @root.text() }
     first = @components.first() else return if @root is :relative { "." } else { prefix }
-    match @dialect {
-      :posix => prefix + @components.join("/")
-      :windows if roots.would_absorb(@root, first) => prefix + `.\` + @components.join(`\`)
-      :windows => prefix + @components.join(`\`)
-    }
+    joined = @components.join(names.usual_separator(@dialect))
+    if @dialect is :windows and roots.would_absorb(@root, first) { return prefix + `.\` + joined }
+    prefix + joined
   }
 }
 
