@@ -108,7 +108,8 @@ spec fn Rules.is_due_verdict(self, earlier: [Occupant], entry: Entry, verdict: V
 }
 
 // Only one verdict is ever due. It's judged without the later entries, so they can't change it.
-pub proof fn one_verdict_is_due(
+// This is `internal` since no importer could cite it: its parameters have private types.
+internal proof fn one_verdict_is_due(
   rules: Rules,
   earlier: [Occupant],
   entry: Entry,

@@ -71,10 +71,9 @@ fn main() {
 END
 )
 
-# No importer can cite one_verdict_is_due, since it's about types that are private.
 for name in $(sed -nE 's/^pub (proof )?fn ([A-Za-z]+\.)?([a-z0-9_]+).*/\3/p' \
     purepath.stet $(grep -l '^part of purepath$' ./*.stet proofs/*.stet)); do
-  case "$program one_verdict_is_due(" in
+  case "$program" in
     *[.\ ]"$name("*) ;;
     *) echo "the program should use $name too" >&2; exit 1 ;;
   esac
