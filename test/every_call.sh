@@ -4,17 +4,12 @@
 set -eu
 . test/support/importer.sh
 
-program=$(cat <<'END'
+program=$(cat <<END
 must not panic
 
 import you/purepath { Dialect, Entry, PurePath, Verdict, parse }
 
-fn again(path: PurePath) -> PurePath {
-  claim succeeds and result == path
-
-  proof purepath.reads_back(path)
-  parse(path.dialect, path.text())
-}
+$again
 
 fn from_itself(path: PurePath) -> PurePath? {
   claim succeeds
@@ -71,8 +66,9 @@ fn main() {
 END
 )
 
-for name in $(sed -nE 's/^pub (proof )?fn ([A-Za-z]+\.)?([a-z0-9_]+).*/\3/p' \
-    purepath.stet $(grep -l '^part of purepath$' ./*.stet proofs/*.stet)); do
+names=$(public_names 'fn|proof fn')
+[ -n "$names" ] || { echo "found no public calls" >&2; exit 1; }
+for name in $names; do
   case "$program" in
     *[.\ ]"$name("*) ;;
     *) echo "the program should use $name too" >&2; exit 1 ;;

@@ -4,8 +4,7 @@
 set -eu
 . test/support/importer.sh
 
-types=$(sed -nE 's/^pub (type|data) ([A-Za-z0-9]+).*/\2/p' \
-  purepath.stet $(grep -l '^part of purepath$' ./*.stet))
+types=$(public_names 'type|data')
 [ -n "$types" ] || { echo "found no public types" >&2; exit 1; }
 
 new_importer

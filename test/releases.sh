@@ -21,3 +21,11 @@ fn main() {
   }
 }
 END
+
+expect_release /out <<END
+import you/purepath { PurePath, parse }
+
+$again
+
+fn main() { Console.print("{again(parse(:posix, "/out"))}") }
+END
