@@ -1,9 +1,10 @@
 import purepath { Dialect, NotInside, parse }
 import ./samples { posix, windows }
 
-type Verdict = inside(Text) | escapes | outside | different_root | misread(Text)
+// What `relative_to` says, in a form that fits in a table.
+type Outcome = inside(Text) | escapes | outside | different_root | misread(Text)
 
-fn verdict(dialect: Dialect, base: Str, path: Str) -> Verdict {
+fn outcome(dialect: Dialect, base: Str, path: Str) -> Outcome {
   below = parse(dialect, path).relative_to(parse(dialect, base)) catch NotInside(reason) {
     return match reason {
       :escapes => :escapes
@@ -17,7 +18,7 @@ fn verdict(dialect: Dialect, base: Str, path: Str) -> Verdict {
   :inside(below.text())
 }
 
-test verdict {
+test outcome {
   :posix, "/data", "/data"                        => :inside(".")
   :posix, "/data/", "/data/a/../b/c"              => :inside("b/c")
   :posix, "/", "/a"                               => :inside("a")
@@ -106,17 +107,17 @@ fn places(start: Str, path: Str) -> List<Text> {
 // This is deep enough that no relative path here reaches the top.
 const deep_folder = "/1/2/3/4/5/6/7"
 
-test "every short path gets the verdict that a walk through a tree gives" {
+test "every short path gets the outcome that a walk through a tree gives" {
   (root, start) = each(("/", ""), ("./", deep_folder))
   for base in samples.texts_of(["a/", "ab/", "../"], 3) {
     for path in samples.texts_of(["a/", "ab/", "../"], 5) {
-      found = verdict(:posix, root + base, root + path)
-      expect (base, path, found) == (base, path, modeled_verdict(:posix, start, base, path))
+      found = outcome(:posix, root + base, root + path)
+      expect (base, path, found) == (base, path, modeled_outcome(:posix, start, base, path))
     }
   }
 }
 
-test "on Windows, every short path gets that verdict too, in any case and under any root" {
+test "on Windows, every short path gets that outcome too, in any case and under any root" {
   (base_root, root, start) = each(
     (`C:\`, "c:/", ""),
     (`\`, `\`, ""),
@@ -126,8 +127,8 @@ test "on Windows, every short path gets that verdict too, in any case and under 
   )
   for base in samples.texts_of(["a/", "A/", "b/", "../"], 3) {
     for path in samples.texts_of(["a/", "B/", "b/", "../"], 4) {
-      found = verdict(:windows, base_root + base, root + path)
-      expect (base, path, found) == (base, path, modeled_verdict(:windows, start, base, path))
+      found = outcome(:windows, base_root + base, root + path)
+      expect (base, path, found) == (base, path, modeled_outcome(:windows, start, base, path))
     }
   }
 }
@@ -152,8 +153,8 @@ test "on Windows, the case of a name never changes an answer" {
   }
 }
 
-// Returns the verdict that the walks give, for a base and a path whose steps each end in a slash.
-fn modeled_verdict(dialect: Dialect, start: Str, base: Str, path: Str) -> Verdict {
+// Returns the outcome that the walks give, for a base and a path whose steps each end in a slash.
+fn modeled_outcome(dialect: Dialect, start: Str, base: Str, path: Str) -> Outcome {
   base_walk = places(start, as_compared(dialect, base))
   folder = base_walk[base_walk.size - 1]
   walk = places(start, as_compared(dialect, path))
@@ -194,8 +195,8 @@ test "a long name that nearly matches the base's is still quick to check" {
 // If a step went back over a name or a trail of this size, it would pass a test's limit on work.
 test "a check is quick whatever is large in the base, and however the path wanders by it" {
   large = each("a".repeat(4_000_000), "a/".repeat(50_000), "../".repeat(50_000))
-  (ending, expected) = each(("b", Verdict.inside(".")), ("c", Verdict.outside))
+  (ending, expected) = each(("b", Outcome.inside(".")), ("c", Outcome.outside))
   wandering = each("/x/..".repeat(50_000), "/x".repeat(50_000) + "/..".repeat(50_000))
   path = "x/../" + large + ending + wandering
-  expect verdict(each(Dialect.all), large + "b", path) == expected
+  expect outcome(each(Dialect.all), large + "b", path) == expected
 }

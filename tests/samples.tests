@@ -12,16 +12,6 @@ pub fn texts_of(pieces: [Str], most: Int) -> List<Text> {
   texts
 }
 
-// Returns the paths among the short texts that are made of the awkward characters.
-pub fn awkward_paths(dialect: Dialect) -> List<PurePath> {
-  var paths = List<PurePath>()
-  for text in texts_of([`\`, "/", ".", "..", "c", ":", "??", " ", "nul"], 5) {
-    paths.push(parse(dialect, text) catch _ { continue })
-  }
-
-  paths
-}
-
 // Returns the paths that are one of the roots and then up to `most` steps.
 pub fn paths_of(dialect: Dialect, roots: [Str], steps: [Str], most: Int) -> List<PurePath> {
   var paths = List<PurePath>()
@@ -32,6 +22,11 @@ pub fn paths_of(dialect: Dialect, roots: [Str], steps: [Str], most: Int) -> List
   }
 
   paths
+}
+
+// Returns the paths among the short texts that are made of the awkward characters.
+pub fn awkward_paths(dialect: Dialect) -> List<PurePath> {
+  paths_of(dialect, [""], [`\`, "/", ".", "..", "c", ":", "??", " ", "nul"], 5)
 }
 
 pub fn posix(text: Str) -> PurePath {
