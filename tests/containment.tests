@@ -178,25 +178,3 @@ fn as_compared(dialect: Dialect, path: Str) -> Text {
 fn steps_up_from(folder: Str, walk: [Text]) -> Bool {
   any i in 1..walk.size { walk[i - 1] == folder and walk[i].size <= folder.size }
 }
-
-// Comparing the whole base after each step would take billions of comparisons here.
-test "a long path that keeps coming close to a long base is still quick to check" {
-  deep = "/a".repeat(100_000)
-  path = posix(deep + "/c/..".repeat(100_000) + "/b/x")
-  expect path.relative_to(posix(deep + "/b")) == posix("x")
-}
-
-test "a long name that nearly matches the base's is still quick to check" {
-  long = "a".repeat(4_000_000)
-  path = windows(long + "c" + "/x/..".repeat(500_000))
-  expect path.relative_to(windows(long + "b")) fails :outside
-}
-
-// If a step went back over a name or a trail of this size, it would pass a test's limit on work.
-test "a check is quick whatever is large in the base, and however the path wanders by it" {
-  large = each("a".repeat(4_000_000), "a/".repeat(50_000), "../".repeat(50_000))
-  (ending, expected) = each(("b", Outcome.inside(".")), ("c", Outcome.outside))
-  wandering = each("/x/..".repeat(50_000), "/x".repeat(50_000) + "/..".repeat(50_000))
-  path = "x/../" + large + ending + wandering
-  expect outcome(each(Dialect.all), large + "b", path) == expected
-}

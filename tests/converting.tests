@@ -24,6 +24,11 @@ test "what may be a short name converts, and so does a very long name" {
   expect posix(name).convert(:windows) == windows(name)
 }
 
+test "a stray byte's escape is converted as the character that it is" {
+  name = "caf\u{10fee9}"
+  expect posix(name).convert(:windows).components == [name]
+}
+
 // Returns the component that stops a path from converting to the other dialect, and its flaw.
 fn obstacle(dialect: Dialect, text: Str) -> (Text, Flaw)? {
   _ = parse(dialect, text)

@@ -1,8 +1,5 @@
 // Plans that keep both files, by numbering the later one.
-import purepath { PurePath, Renaming, Verdict }
-import ./samples { clash, file, files, folder, long_name, long_path, posix, windows }
-
-fn renamed(path: PurePath, position: Size) -> Verdict { :renamed(Renaming { path, position }) }
+import ./samples { clash, file, files, folder, long_name, long_path, posix, renamed, windows }
 
 test "a file whose place is taken gets a number, in its own spelling, only if the caller asks" {
   entries = files(["net/xt_MARK.h", "net/xt_mark.h", "NET/XT_MARK.H"])
@@ -118,29 +115,4 @@ test "a file that's too long as it's written is refused for that" {
     == long_name("e\u{301}", 3, 2)
   expect posix("/out").plan(entries, is_loose: true, longest_path: 7, keep_both: true)[1]
     == long_path(8, 7)
-}
-
-expect "{renamed(posix("/out/a (2)"), 7)}" == "renamed: /out/a (2), because of entry 7"
-
-// Returns "aaa…" with a capital for each bit that's set.
-fn spelling(bits: Int) -> Text {
-  List.filled_by(17, at => if ((bits >> at) & 1) == 1 { "A" } else { "a" }).join("")
-}
-
-// Each of these would pass a test's limit on work if every search started from 2.
-test "many copies of one name are quick to number, however they're spelled" {
-  is_varied = each(false, true)
-  names = List.filled_by(100_000, i => spelling(if is_varied { i } else { 0 }))
-  verdicts = windows(`C:\out`).plan(names.map(name => file(name)), keep_both: true)
-  for i in 1..names.size {
-    expect verdicts[i] == renamed(windows("C:/out/{names[i]} ({i + 1})"), 0)
-  }
-}
-
-test "the numbers that are taken are only passed once, even by files that are then refused" {
-  taken = [file("a")] + List.filled_by(99_998, i => file("a ({i + 2})"))
-  verdicts =
-    posix("/out").plan(taken + List.filled(50_000, file("a")), longest_name: 9, keep_both: true)
-  expect verdicts[..taken.size].all(verdict => verdict is :accepted(_))
-  expect verdicts[taken.size..] == List.filled(50_000, clash(:same_file, 0, posix("/out/a")))
 }

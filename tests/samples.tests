@@ -1,5 +1,7 @@
 // Paths, entries and verdicts for the other tests to use.
-import purepath { Clash, ClashKind, Dialect, Entry, LongName, LongPath, PurePath, Verdict, parse }
+import purepath {
+  Clash, ClashKind, Dialect, Entry, LongName, LongPath, PurePath, Renaming, Verdict, parse,
+}
 
 // Returns every text that's made of up to `most` pieces.
 pub fn texts_of(pieces: [Str], most: Int) -> List<Text> {
@@ -40,6 +42,10 @@ pub fn windows(text: Str) -> PurePath {
 pub fn file(text: Str) -> Entry { Entry { path: posix(text), kind: :file } }
 pub fn folder(text: Str) -> Entry { Entry { path: posix(text), kind: :folder } }
 pub fn files(texts: [Str]) -> List<Entry> { texts.map(file) }
+
+pub fn accepts_all(verdicts: [Verdict]) -> Bool { verdicts.all(verdict => verdict is :accepted(_)) }
+
+pub fn renamed(path: PurePath, position: Size) -> Verdict { :renamed(Renaming { path, position }) }
 
 pub fn clash(kind: ClashKind, position: Size, path: PurePath) -> Verdict {
   :refused(:clash(Clash { kind, position, path: Frozen.of(path) }))
