@@ -1,20 +1,12 @@
 // Checks that a list can't multiply the memory that a long path takes.
-import purepath { Entry, EntryKind, PurePath }
+import purepath { Entry, PurePath }
 import sim
+import ./drawing { Drawn, NameLimit }
 import ./samples { posix, windows }
 
-// These often clash, and between them get every kind of refusal that doesn't measure a whole path.
-table Name | text: Str {
-  lower    | "a"
-  upper    | "A"
-  longer   | "abc"
-  reserved | "aux"
-  parent   | ".."
-}
-
-type NameLimit = Size where it <= 4
-data Drawn { kind: EntryKind, folder: Name?, name: Name, is_padded: Bool }
-type Listing = List<Drawn> where it.size <= 12
+// A padded entry has the padding after its own names.
+data Paddable { drawn: Drawn, is_padded: Bool }
+type Paddables = List<Paddable> where it.size <= 12
 data Options { is_loose: Bool, longest_name: NameLimit?, keep_both: Bool }
 
 fn Options.bytes_to_plan(self, target: PurePath, entries: [Entry]) -> Int {
@@ -25,14 +17,13 @@ fn Options.bytes_to_plan(self, target: PurePath, entries: [Entry]) -> Int {
 
 // Returns what it costs to list the short, refused entries again, once the target and the other
 // entries have been made longer by the padding.
-fn Options.bytes_to_refuse_again(self, root: PurePath, listed: [Drawn], padding: Str) -> Int {
+fn Options.bytes_to_refuse_again(self, root: PurePath, listed: [Paddable], padding: Str) -> Int {
+  // These often clash, and get every kind of refusal that doesn't measure a whole path.
+  names = ["a", "A", "abc", "aux", ".."]
   target = root.join(posix(padding))
-  entries = listed.map(entry => {
-    tail = if entry.is_padded { padding } else { "" }
-    Entry {
-      path: posix("{entry.folder?.text else "."}/{entry.name.text}/{tail}"),
-      kind: entry.kind,
-    }
+  entries = listed.map(item => {
+    short = item.drawn.entry(names, most_folders: 1)
+    if item.is_padded { Entry { ..short, path: short.path.join(posix(padding)) } } else { short }
   })
 
   var longer = copy entries
@@ -44,7 +35,7 @@ fn Options.bytes_to_refuse_again(self, root: PurePath, listed: [Drawn], padding:
 }
 
 test "a refusal takes no more memory because the target or another entry is long" (
-  listed: Listing,
+  listed: Paddables,
   options: Options,
 ) {
   for root in [posix("/"), windows(`C:\`)] {

@@ -3,6 +3,7 @@ import purepath {
   Clash, ClashKind, Entry, EntryKind, LongName, LongPath, PurePath, Renaming, Verdict,
 }
 import unicode
+import ./drawing { Drawn, NameLimit, NumberedNameLimit, PathLimit, ShortList }
 import ./samples { posix, windows }
 
 data Rules {
@@ -173,31 +174,14 @@ test "under any kind of target, every short entry gets the model's verdict" {
   }
 }
 
-// There are few enough of these that entries often meet, and those that match differ in length.
-table Name   | text: Str {
-  k          | "k"
-  kelvin     | "\u{212a}"
-  composed   | "é"
-  decomposed | "E\u{301}"
-  astral     | "\u{10400}"
-  parent     | ".."
-}
-
-type Depth = Size where it <= 4
-type NameLimit = Size where it <= 4
-type PathLimit = Size where it <= 24
-data Drawn { kind: EntryKind, names: [Name; 4], depth: Depth }
-
 test "any list of entries gets the model's verdicts" (
   drawn: List<Drawn>,
   longest_name: NameLimit?,
   longest_path: PathLimit?,
 ) {
-  entries = drawn.map(entry => {
-    text = entry.names[..entry.depth].map(name => name.text).join("/")
-    Entry { path: posix("./" + text), kind: entry.kind }
-  })
-
+  // Those that match differ in length. The second is the Kelvin sign.
+  names = ["k", "\u{212a}", "é", "E\u{301}", "\u{10400}", "..", "."]
+  entries = drawn.map(entry => entry.entry(names, most_folders: 3))
   for target in [posix("/é"), posix("."), windows(`C:\é`), windows(`\\?\C:\`)] {
     for is_loose in [false, true] {
       expect_modeled(Rules { target, is_loose, longest_name, longest_path }, entries)
@@ -206,35 +190,25 @@ test "any list of entries gets the model's verdicts" (
   }
 }
 
-// These often want the same numbered name, and those that match differ in length.
-table Numbered | text: Str {
-  k            | "k"
-  kelvin       | "\u{212a}"
-  k_2          | "K (2)"
-  k_3          | "k (3)"
-  k_2_2        | "k (2) (2)"
-  composed     | "é.é"
-  decomposed   | "E\u{301}.É"
-  composed_2   | "É (2).é"
-  hidden       | ".k"
-  hidden_2     | ".K (2)"
-}
-
-type NumberedLimit = Size where it <= 12
-data Listed { kind: EntryKind, folder: Numbered?, name: Numbered }
-
-// The model takes cubic time on copies of one name.
-type Listing = List<Listed> where it.size <= 16
-
 test "any list of entries gets the model's verdicts when both files are kept" (
-  listed: Listing,
-  longest_name: NumberedLimit?,
+  drawn: ShortList,
+  longest_name: NumberedNameLimit?,
   longest_path: PathLimit?,
 ) {
-  once = listed.map(entry => {
-    Entry { path: posix("{entry.folder?.text else "."}/{entry.name.text}"), kind: entry.kind }
-  })
-
+  // These often want the same numbered name, and those that match differ in length.
+  names = [
+    "k",
+    "\u{212a}",
+    "K (2)",
+    "k (3)",
+    "k (2) (2)",
+    "é.é",
+    "E\u{301}.É",
+    "É (2).é",
+    ".k",
+    ".K (2)",
+  ]
+  once = drawn.map(entry => entry.entry(names, most_folders: 1))
   entries = once + once.reversed()
   for target in [posix("/é"), windows(`C:\é`)] {
     for is_loose in [false, true] {
