@@ -1,4 +1,5 @@
-// How claims speak of the flaws in a list of components. None of this is compiled.
+// How claims speak of the flaws in a list of components. None of this is compiled. AGENTS.md says
+// which term to use.
 part of purepath
 
 spec fn has_no_flaw(dialect: Dialect, components: [Text]) -> Bool {

@@ -129,8 +129,7 @@ spec fn is_reserved(name: [u8]) -> Bool {
     or stem is "com¹" | "com²" | "com³" | "lpt¹" | "lpt²" | "lpt³"
 }
 
-// The planner's `proved require` lines reach this, so it can't call code, even `lower_ascii`. They
-// would then assume that the code returns, which an importer's `must not panic` doesn't accept.
+// This can't call code, even `lower_ascii`. AGENTS.md says why.
 spec fn lower_stem(name: [u8]) -> [u8] {
   opaque
 
@@ -143,6 +142,7 @@ spec fn lower_stem(name: [u8]) -> [u8] {
 
 // Two spellings of one name have a flaw together, or not at all.
 pub proof fn flaws_ignore_case(dialect: Dialect, a: Str, b: Str) {
+  // AGENTS.md says why the sizes are limited.
   require a.size <= Size.max_items(), b.size <= Size.max_items(), are_same(dialect, a, b)
 
   claim is_flawless(dialect, a) == is_flawless(dialect, b)

@@ -43,8 +43,7 @@ pub fn Places.longest_overlap(self, way: [Text]) -> Overlap? {
   if reached.depth > 0 { reached } else { none }
 }
 
-// Records the way of the next entry, which is at `position`. If this were `pub`, every program that
-// plans would have to prove its `proved require` to be released, and the planner's claims with it.
+// Records the way of the next entry, which is at `position`. AGENTS.md says why it can't be `pub`.
 internal fn Places.add(edit self, position: Size, way: [Text]) {
   proved require position == @ways.size
 

@@ -131,6 +131,8 @@ proof fn punctuation_folds_to_itself(chars: [Int]) {
 
 pub proof fn numbered_names_match(matching: Matching, a: Text, b: Text, number: Int) {
   require survives_numbering(matching), key_of(matching, a) == key_of(matching, b)
+
+  // AGENTS.md says why the sizes are limited.
   require a.size <= Size.max_items(), b.size <= Size.max_items(), 0 <= number <= Int.max_value()
 
   claim key_of(matching, numbered(a, number)) == key_of(matching, numbered(b, number))

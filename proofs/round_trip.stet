@@ -1,5 +1,4 @@
-// Why a printed path reads back as itself. Each lemma that passes a text to code says that it fits
-// in memory, since the prover doesn't infer that for an importer.
+// Why a printed path reads back as itself. AGENTS.md says why the texts' sizes are limited.
 part of purepath
 
 proof fn plain_reads_back(path: PurePath, text: Str) {

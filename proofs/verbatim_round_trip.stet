@@ -1,4 +1,4 @@
-// Why a printed verbatim path is accepted.
+// Why a printed verbatim path is accepted. AGENTS.md says why the text's size is limited.
 part of verbatim
 
 // `to_plain` takes a verbatim spelling to the plain spelling of the same path.
