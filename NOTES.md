@@ -29,13 +29,18 @@
 ## Other rules
 
 ### Parsing and printing
-- POSIX reads `//a` as `/a`, as Linux and macOS do.
+- Parsing drops `.` steps and repeated or trailing separators, and puts a drive's letter in upper
+  case. So POSIX reads `//a` as `/a`, as Linux and macOS do.
 - Only a letter names a drive, so `1:\a` is a relative path whose first name has a flaw.
 - A server's or a share's name can't have a forbidden character, or be only dots and spaces. It may
   end with a dot or a space.
 - A verbatim path (`\\?\`) keeps its prefix, which `is_verbatim` shows and containment ignores. It
-  can't have an empty component, `.`, `..` or a slash.
+  is always on a drive or a share, and can't have an empty component, `.`, `..` or a slash.
+- A root or a share prints as it starts a plain path, even for a verbatim one: `/`, `\`, `C:`,
+  `C:\`, `\\server\share\`, or nothing if it's relative.
 - A name that Windows would take for a root is printed after `.\`, as in `.\C:\a`.
+- An escape in a message has four upper-case hex digits. A refusal for a failed join reads just as
+  that error does.
 - `==` compares spellings, so it doesn't simplify or ignore case.
 
 ### Flaws
@@ -43,6 +48,9 @@
   `< > : " | ? *`, so a stream such as `a.txt:zone` counts as a flaw.
 - The reserved names are CON, PRN, AUX, NUL, CONIN$, CONOUT$, and COM or LPT with 1 to 9, ¹, ² or ³.
   They're reserved in any case and with any extension, as they were before Windows 11.
+- `..` has no flaw. A name that has several is reported by the first of these: a separator, a
+  forbidden character, a reserved name, and a trailing dot or space. `problems` keeps the path's
+  order.
 - A verbatim path's names have the same flaws as in the plain form, since most programs couldn't
   open them.
 - Being very long isn't a flaw, and nor is looking like a short name, as `GIT~1` does, since both
@@ -50,11 +58,24 @@
 - `parse`, `simplify`, `join` and a conversion to a path's own dialect take names as they're
   written, flaws and all. So `b.` keeps its dot when it's joined onto a verbatim path.
 
-### Joining and containment
+### Joining, converting and containment
+- A simplified path has `..` only at the start, and only if it's relative or like `C:..\a`.
+- A join converts a path that's in the other dialect first. It keeps every step, except that a join
+  onto a verbatim path is simplified.
 - Joining `C:b` goes on from a base on drive C, and replaces any other, including one that has no
   drive. Joining `\b` keeps the base's drive or share.
-- A flaw fails a containment check even if a parent step cancels it.
-- A parent step above a root is an escape, as in `/../x` from `/`.
+- `join_inside` puts a path that goes on from the base where its steps lead. It judges any other as
+  `relative_to` judges the joined path, but refuses one that's in the other dialect.
+- `relative_to` refuses a path whose dialect or root isn't the base's. One that never reaches the
+  base is outside it.
+- A parent step above a root is an escape, as in `/../x` from `/`. The base's own parent steps
+  aren't one, if the path starts with the base's components, in any case on Windows.
+- A flaw in the path or the base fails a containment check, even if a parent step cancels it. The
+  first is reported, looking in the path and then in the base. For a path that converts and goes on
+  from the base, `join_inside` looks in the base first.
+- `rebase` keeps the names below `from` unchanged. It fails when `relative_to` does, or when one of
+  those names or of `to`'s has a flaw in `to`'s dialect.
+- A failed conversion names a component that has a flaw, if there is one, and otherwise the root.
 - Containment on Windows matches only A to Z across case, so `C:\É\x` is outside `C:\é`. On POSIX
   it's exact. A plan's own way of matching names doesn't apply to containment.
 - A relative path is never inside an absolute base. `join_inside` is the call that starts it there.
@@ -66,6 +87,13 @@
 - The path limit counts any `\\?\`, and can refuse even the folder `.`.
 - An entry that clashes is measured with the earlier spelling of each folder that it shares, and
   with its own from the name that clashes onward.
+- A refusal for a length carries that length and the limit, and for a name, the first that's too
+  long.
 - A position counts all of the entries, from 0, including those that were refused.
+- A renamed file keeps its own spelling. Its number goes before the last dot, as in `a.tar (2).gz`,
+  or at the end if there's no dot after the first character, as in `.profile (2)`.
+- A number is free if no earlier entry has or needs that name, as a file or as a folder.
+- A name is never shortened to fit its number, so a file that doesn't fit is refused as the same
+  file.
 - A long target takes time once, and again only for a verdict that carries its own copy of some of
   it. A path that clashes share counts just once.
