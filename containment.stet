@@ -107,15 +107,6 @@ pub proof fn accepts_ordinary_paths(path: PurePath, base: PurePath) {
 
   claim path.relative_to(base).components == path.components[count..]
 
-  // With no parent steps on either side, the path gains a name at each step, so it first reaches
-  // the base after `count` of them.
-  spec from_top = roots.is_top(base.root)
-  prove every i in 0..count { base.components[i] != ".." }
-  prove every n in 0..=count {
-    steps.resolved(path.components[..n], from_top) == path.components[..n]
-  }
-
-  prove way_into(base, path) == count
   steps.names_stay(path.components[count..], false)
 
   // The base has no flaw, since the path has each of its names.

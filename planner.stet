@@ -54,7 +54,10 @@ fn Planner.decide(edit self, entry: Entry) -> Verdict {
   }
 
   path = @target.with_names(occupant.names)
+
+  // The names have no flaw and are within the limits, so the whole path is safe to follow.
   proof safe_names_make_safe_path(@rules(), occupant.names, path)
+
   @remember(occupant)
   verdict_for(path, namesake)
 }

@@ -68,6 +68,7 @@ proof fn folding_keeps_dots(chars: [Int]) {
       prove forms.apply_mapping(:fold, [c]) == [c]
     }
 
+    // The first character folds to one, which is a dot only if it was, and the rest fold apart.
     prove forms.apply_mapping(:fold, [c]).size == 1
     prove forms.apply_mapping(:fold, [c]).has('.') == (c == '.')
     foldings_add_up([c], chars[1..])

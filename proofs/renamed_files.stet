@@ -77,6 +77,7 @@ proof fn search_finds_lowest(rule: Matching, earlier: [Occupant], other: Occupan
         == is_free(rule, earlier, numbered_beside(other, other.names, number))
     }
   } by {
+    // Names that match still match once they have the same number.
     spellings_share_numbers(rule, earlier, other, file, number)
   }
 
