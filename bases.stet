@@ -24,8 +24,9 @@ fn Base.surveyed(path: PurePath) -> Base {
   Base { path, survey }
 }
 
-// Returns the names that lead down from the base to where a join would put the other path.
-fn Base.names_to_join(self, other: PurePath) -> List<Text> fails NotInside {
+// Returns the names that lead down from the base to where a join would put the other path. It's
+// inline because a plan calls it for each entry.
+inline fn Base.names_to_join(self, other: PurePath) -> List<Text> fails NotInside {
   next = other.convert(@path.dialect) catch e {
     match e {
       :component(problem) => fail :component(problem)

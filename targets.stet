@@ -44,7 +44,12 @@ fn Target.with_names(self, below: [Text]) -> PurePath {
   claim is_below(@base.path, below, result)
   claim spelling_of(result) == spelling_below(@base.path, below)
 
-  PurePath { ..@base.path, components: @base.path.components + below }
+  // This runs for each accepted entry, and `+` would copy the list and then grow it.
+  var components = List<Text>()
+  components.reserve(@base.path.components.size + below.size)
+  components.extend(@base.path.components)
+  components.extend(below)
+  PurePath { ..@base.path, components }
 }
 
 // Whether the path is written as the folder and then these names.
